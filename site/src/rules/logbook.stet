@@ -1,0 +1,84 @@
+// The record of which decks touched, and when. It's all that residents know of the water.
+import ./drift { Frame, Raft }
+import ./geometry { Point, centimeters_per_meter }
+
+// Each deck has a fender a meter thick, so two decks touch when they're this many meters apart.
+pub const fenders = 2
+
+// Rafts are known by their places in the harbor's list. The earlier one comes first.
+pub type Pair = (Size, Size)
+
+// For each tick, the pairs of rafts that touch both at that tick and at the next.
+pub data Logbook { raft_count: Size, touching: List<List<Pair>> }
+  where touching.all(pairs => pairs.all(pair => pair.0 < pair.1 < raft_count))
+
+// Two rafts touch from tick `from` to tick `until`.
+pub data Meeting { pair: Pair, from: Size, until: Size }
+
+pub fn Meeting.involves(self, raft: Int) -> Bool { @pair.0 == raft or @pair.1 == raft }
+
+pub spec fn decks_touch(rafts: [Raft], frame: [Point], a: Int, b: Int) -> Bool {
+  (across, down) = (frame[a].x - frame[b].x, frame[a].y - frame[b].y)
+  reach = 100 * (rafts[a].radius + rafts[b].radius + fenders)
+  across * across + down * down <= reach * reach
+}
+
+// Whether someone on raft `a` at this tick can be on raft `b` at the next.
+pub spec fn Logbook.joins(self, tick: Int, a: Size, b: Size) -> Bool {
+  0 <= tick < @touching.size and (@touching[tick].has((a, b)) or @touching[tick].has((b, a)))
+}
+
+// Records every touch, and nothing else.
+pub fn Logbook.record(rafts: [Raft], frames: [Frame]) -> Logbook {
+  require frames.size > 0 and every frame in frames { frame.size == rafts.size }
+  claim result.raft_count == rafts.size and result.touching.size == frames.size - 1
+  claim every tick in 0..result.touching.size {
+    are_all_touching(result.touching[tick], rafts, frames[tick], frames[tick + 1])
+  }
+
+  touching =
+    List.filled_by(frames.size - 1, tick => touching_pairs(rafts, frames[tick], frames[tick + 1]))
+  Logbook { raft_count: rafts.size, touching }
+}
+
+// `pairs` has just those rafts whose decks touch in both frames.
+pub spec fn are_all_touching(pairs: [Pair], rafts: [Raft], now: [Point], next: [Point]) -> Bool {
+  every a: Size {
+    every b: Size {
+      pairs.has((a, b))
+        == (a < b < rafts.size and decks_touch(rafts, now, a, b) and decks_touch(rafts, next, a, b))
+    }
+  }
+}
+
+fn touching_pairs(rafts: [Raft], now: [Point], next: [Point]) -> List<Pair> {
+  require now.size == rafts.size and next.size == rafts.size
+  claim are_all_touching(result, rafts, now, next)
+
+  var pairs = List<Pair>()
+  for b in 0..rafts.size {
+    for a in 0..b {
+      reach = (rafts[a].radius + rafts[b].radius + fenders) * centimeters_per_meter
+      if now[a].is_within(reach, now[b]) and next[a].is_within(reach, next[b]) {
+        pairs.push((a, b))
+      }
+    }
+  }
+
+  pairs
+}
+
+// Joins each pair's unbroken run of ticks into one meeting. They're in the order that they begin.
+pub fn Logbook.meetings(self) -> List<Meeting> {
+  var meetings = List<Meeting>()
+  for from, pairs in @touching {
+    for pair in pairs {
+      if from > 0 and @touching[from - 1].has(pair) { continue }
+      var until = from + 1
+      while until < @touching.size and @touching[until].has(pair) { until += 1 }
+      meetings.push(Meeting { pair, from, until })
+    }
+  }
+
+  meetings
+}
