@@ -41,14 +41,14 @@ pub fn Logbook.record(rafts: [Raft], frames: [Frame]) -> Logbook {
   Logbook { raft_count: rafts.size, touching }
 }
 
+pub spec fn stay_in_touch(rafts: [Raft], now: [Point], next: [Point], pair: Pair) -> Bool {
+  (a, b) = pair
+  a < b < rafts.size and decks_touch(rafts, now, a, b) and decks_touch(rafts, next, a, b)
+}
+
 // `pairs` has just those rafts whose decks touch in both frames.
 pub spec fn are_all_touching(pairs: [Pair], rafts: [Raft], now: [Point], next: [Point]) -> Bool {
-  every a: Size {
-    every b: Size {
-      pairs.has((a, b))
-        == (a < b < rafts.size and decks_touch(rafts, now, a, b) and decks_touch(rafts, next, a, b))
-    }
-  }
+  every pair: Pair { pairs.has(pair) == stay_in_touch(rafts, now, next, pair) }
 }
 
 fn touching_pairs(rafts: [Raft], now: [Point], next: [Point]) -> List<Pair> {
@@ -57,7 +57,16 @@ fn touching_pairs(rafts: [Raft], now: [Point], next: [Point]) -> List<Pair> {
 
   var pairs = List<Pair>()
   for b in 0..rafts.size {
+    invariant every pair: Pair {
+      pairs.has(pair) == (pair.1 < b and stay_in_touch(rafts, now, next, pair))
+    }
+
     for a in 0..b {
+      invariant every pair: Pair {
+        is_done = pair.1 < b or (pair.1 == b and pair.0 < a)
+        pairs.has(pair) == (is_done and stay_in_touch(rafts, now, next, pair))
+      }
+
       reach = (rafts[a].radius + rafts[b].radius + fenders) * centimeters_per_meter
       if now[a].is_within(reach, now[b]) and next[a].is_within(reach, next[b]) {
         pairs.push((a, b))
