@@ -1,0 +1,10 @@
+#chart { display: block; width: 100%; border-radius: 14px; user-select: none }
+
+.chain {
+  fill: none;
+  stroke: #dcebe9;
+  stroke-width: 3.5;
+  stroke-dasharray: 4 6;
+  stroke-linecap: round;
+  pointer-events: none;
+}

@@ -1,0 +1,5 @@
+.shadow { fill: #06283555 }
+.deck { fill: #e9c994; stroke: #7a5532; stroke-width: 3 }
+.planks { stroke: #b98f5666 }
+.plate { fill: var(--ink) }
+text { fill: #fffaf0; font-size: 13px; font-weight: 600; text-anchor: middle }
