@@ -30,6 +30,8 @@ h1 i { font-size: 1.1rem; font-weight: 400 }
   align-items: start;
 }
 
+.desk > .stack { --gap: 10px }
+
 @media (width < 900px) {
   main { padding-inline: 10px }
   .desk { grid-template-columns: minmax(0, 1fr) }

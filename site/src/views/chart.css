@@ -1,4 +1,5 @@
 #chart { display: block; width: 100%; border-radius: 14px; user-select: none }
+.lamplit { --window: #ffc93c; --deck: #bfa583 }
 
 .chain {
   fill: none;
