@@ -1,5 +1,5 @@
-import ./state/planner
 import ./views/chart { Chart }
+import ./views/ledger { Ledger }
 import ./views/transport { Transport }
 
 view Page() {
@@ -7,7 +7,7 @@ view Page() {
     <header><h1>"Moorings " <i>"for a Drifting City"</i></h1></header>
     <div class="desk">
       <div class="stack"><Chart/><Transport/></div>
-      <aside><h2>{planner.harbor.name}</h2><p>{planner.harbor.brief}</p></aside>
+      <Ledger/>
     </div>
   </main>
 }

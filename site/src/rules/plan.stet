@@ -6,6 +6,7 @@ import ./harbor { Harbor }
 pub const anchor_spacing = 180
 pub const shore_margin = 60
 pub const grid = 10
+pub const chain_step = 5
 
 // A mooring for each of a harbor's districts, in the same order.
 pub type Plan = List<Mooring>

@@ -1,0 +1,66 @@
+// The panel beside the chart: the task, the score, and each raft's chain.
+import icons { Icon }
+import ../rules/clock { Day }
+import ../rules/drift { longest_chain, shortest_chain }
+import ../rules/harbor { District }
+import ../rules/journey { head_counts }
+import ../rules/plan { chain_step, chain_used }
+import ../rules/verdict { good_days }
+import ../state/planner
+import ../state/playback
+import ./buildings { Building }
+
+pub view Ledger() {
+  live aboard = head_counts(planner.forecast.journeys, planner.moorings.size, playback.tick)
+
+  <aside>
+    <h2>{planner.harbor.name}</h2>
+    <p class="brief">{planner.harbor.brief}</p>
+    <Score/>
+    <ul aria-label="Rafts">
+      for raft, district in planner.harbor.districts key raft {
+        <RaftRow raft={raft} district={district} aboard={@aboard[raft]}/>
+      }
+    </ul>
+  </aside>
+}
+
+view Score() {
+  live good = good_days(planner.forecast.journeys)
+  live possible = Day.all.size * planner.harbor.residents.size
+
+  <div class="score" class.solved={planner.is_solved} role="status">
+    <p class="days"><b>"{@good} of {@possible}"</b>" good days"</p>
+    <p class="spent"><b>"{chain_used(planner.moorings).with_commas()} m"</b>" of chain"</p>
+    <div class="bar"><div style.width="{100 * @good / @possible}%"></div></div>
+  </div>
+}
+
+view RaftRow(raft: Size, district: District, aboard: Int) {
+  live chain = planner.moorings[raft].chain
+
+  <li class.chosen={raft == planner.selected}>
+    <button class="plain" aria-pressed={raft == planner.selected} on.click={planner.select(raft)}>
+      <svg viewBox="-36 -46 72 50" aria-hidden="true"><Building kind={district.kind}/></svg>
+      {district.name}
+    </button>
+    if district.is_fixed {
+      <span class="fixed"><Icon name={icons.lock}/>"Moored for good"</span>
+    } else {
+      <input
+        type="range"
+        aria-label="Chain of {district.name}"
+        min={shortest_chain}
+        max={longest_chain}
+        step={chain_step}
+        value={@chain}
+        on.input={planner.try_chain(raft, value)}
+        on.change={planner.keep_draft()}
+      />
+    }
+    <span class="length">"{@chain} m"</span>
+    <span class="aboard">
+      <Icon name={icons.user}/>"{aboard}"<span class="sr-only">" aboard"</span>
+    </span>
+  </li>
+}
