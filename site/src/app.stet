@@ -1,9 +1,10 @@
+import ./state/grip
 import ./views/chart { Chart }
 import ./views/ledger { Ledger }
 import ./views/transport { Transport }
 
 view Page() {
-  <main class="light">
+  <main class="light" on.keydown.escape={grip.cancel()}>
     <header><h1>"Moorings " <i>"for a Drifting City"</i></h1></header>
     <div class="desk">
       <div class="stack"><Chart/><Transport/></div>

@@ -2,7 +2,7 @@
 import ../rules/drift { Chain, Mooring }
 import ../rules/harbors { harbors }
 import ../rules/outcome { Outcome }
-import ../rules/plan { Plan, is_lawful, starting_plan }
+import ../rules/plan { Plan, anchored_near, is_lawful, starting_plan }
 import ../rules/verdict { are_all_content }
 
 pub live harbor = harbors[0]
@@ -23,6 +23,10 @@ pub fn select(raft: Size) { @selected = raft }
 
 pub fn try_chain(raft: Size, chain: Chain) {
   try_mooring(raft, Mooring { ..@moorings[raft], chain })
+}
+
+pub fn try_anchor(raft: Size, x: Int, y: Int) {
+  try_mooring(raft, anchored_near(@harbor, @moorings, raft, x, y))
 }
 
 fn try_mooring(raft: Size, mooring: Mooring) {

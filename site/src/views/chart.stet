@@ -1,11 +1,25 @@
 // The harbor from above.
+import ../state/grip
 import ../state/planner
 import ../state/playback
 import ./people { People }
 import ./rafts { Deck }
 import ./scene { Spot, chain_path, raft_spots }
+import ./tackle { Anchor, Clearances, Swing, grab, pointed_at }
 import ./water { Water, chart_height, chart_width, margin }
 import ./weather { Current, Nightfall, darkness }
+
+fn drop_anchor(event: PointerEvent) {
+  (x, y) = pointed_at(event)
+  planner.try_anchor(planner.selected, x, y)
+  planner.keep_draft()
+}
+
+fn drag(event: PointerEvent) {
+  if grip.held is none { return }
+  (x, y) = pointed_at(event)
+  grip.move(event.id, x, y)
+}
 
 pub view Chart() {
   live spots = raft_spots(planner.forecast.frames, playback.time)
@@ -16,15 +30,30 @@ pub view Chart() {
     viewBox="{-margin} {-margin} {chart_width} {chart_height}"
     role="group"
     aria-label="Chart of {planner.harbor.name}"
+    on.pointermove={drag(event)}
+    on.pointerup={grip.release(event.id)}
+    on.pointercancel={grip.cancel()}
   >
-    <Water reserves={planner.harbor.reserves}/>
+    <g class="water" on.click={drop_anchor(event)}><Water reserves={planner.harbor.reserves}/></g>
     <Nightfall time={playback.time}/>
     <Current tide={planner.harbor.tide} time={playback.time}/>
+    <Clearances/>
     for raft, mooring in planner.moorings key raft {
+      <circle class="orbit" cx={mooring.x} cy={mooring.y} r={mooring.chain}/>
       <path class="chain" d={chain_path(Spot.of(mooring.anchor()), @spots[raft], mooring.chain)}/>
     }
+    <Swing/>
+
+    // A raft may be lying over its anchor, so dragging either one moves both.
+    for raft, mooring in planner.moorings key raft { <Anchor raft={raft} mooring={mooring}/> }
     for raft, district in planner.harbor.districts key raft {
-      <Deck district={district} spot={@spots[raft]}/>
+      <Deck
+        district={district}
+        spot={@spots[raft]}
+        is_selected={raft == planner.selected}
+        on.pointerdown={grab(event, raft, :anchor)}
+        on.pointermove={}
+      />
     }
     <People spots={@spots}/>
   </svg>

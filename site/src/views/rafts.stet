@@ -13,10 +13,16 @@ fn planks(radius: Int) -> Text {
   path
 }
 
-pub view Deck(district: District, spot: Spot, ...g) {
+pub view Deck(district: District, spot: Spot, is_selected: Bool, ...g) {
   live plate_width = 10 + 7 * district.name.size
 
-  <g class="raft" transform="translate({spot.text()})" ...>
+  <g
+    class="raft"
+    class.chosen={is_selected}
+    class.fixed={district.is_fixed}
+    transform="translate({spot.text()})"
+    ...
+  >
     <circle class="shadow" cy="5" r={district.radius + 2}/>
     <circle class="deck" r={district.radius}/>
     <path class="planks" d={planks(district.radius)}/>

@@ -1,0 +1,45 @@
+// What the pointer is dragging on the chart. Places here are in meters.
+import ../rules/drift { longest_chain, shortest_chain }
+import ../rules/plan { chain_step }
+import ./planner
+
+pub type Part = anchor | chain
+
+// `across` and `down` go from the pointer to the anchor, so that it doesn't jump when it's grabbed.
+pub data Grip { pointer: Int, raft: Size, part: Part, across: Int, down: Int }
+
+pub var held: Grip? = none
+
+pub fn grab(pointer: Int, raft: Size, part: Part, x: Int, y: Int) {
+  // A second finger doesn't take over from the first.
+  if @held is some(grip) and grip.pointer != pointer { return }
+  planner.select(raft)
+  if planner.harbor.districts[raft].is_fixed { return }
+  mooring = planner.moorings[raft]
+  @held = Grip { pointer, raft, part, across: mooring.x - x, down: mooring.y - y }
+}
+
+pub fn move(pointer: Int, x: Int, y: Int) {
+  grip = @held else return
+  if grip.pointer != pointer { return }
+  match grip.part {
+    :anchor => planner.try_anchor(grip.raft, x + grip.across, y + grip.down)
+    :chain => {
+      mooring = planner.moorings[grip.raft]
+      steps = F64(x - mooring.x).hypot(F64(y - mooring.y)) / F64(chain_step)
+      length = (steps.round() * F64(chain_step)).to_int_clamped(shortest_chain, longest_chain)
+      planner.try_chain(grip.raft, length)
+    }
+  }
+}
+
+pub fn release(pointer: Int) {
+  if @held?.pointer != pointer { return }
+  @held = none
+  planner.keep_draft()
+}
+
+pub fn cancel() {
+  @held = none
+  planner.discard_draft()
+}

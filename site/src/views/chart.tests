@@ -1,0 +1,91 @@
+import test_tabs { BrowserTab, css, open_tab }
+
+with test_tabs
+
+const chart = css("#chart")
+
+fn open_chart() -> BrowserTab {
+  tab = open_tab("/")
+  tab.resize(1440, 900)
+  tab
+}
+
+fn anchor_of(tab: BrowserTab, name: Str) -> Text? { tab.attribute("Anchor of {name}", "transform") }
+
+fn begin_drag(tab: BrowserTab, from: (F64, F64), to: (F64, F64)) {
+  tab.point_at(chart, from.0, from.1)
+  tab.pointer_down()
+  tab.point_at(chart, to.0, to.1)
+}
+
+test "an anchor stays where it's let go" {
+  tab = open_chart()
+  begin_drag(tab, (525.0, 310.0), (305.0, 400.0))
+  expect tab.count(css(".clearance")) == 3
+  tab.pointer_up()
+  tab.point_at(chart, 200.0, 200.0)
+  expect anchor_of(tab, "Kipper Row") == "translate(300 400)"
+  expect tab.count(css(".clearance")) == 0
+  expect tab.texts(css(".days")) == ["0 of 12 good days"]
+}
+
+test "dragging a raft moves its anchor just as far" {
+  tab = open_chart()
+  begin_drag(tab, (790.0, 480.0), (890.0, 500.0))
+  tab.pointer_up()
+  expect anchor_of(tab, "Rope Works") == "translate(860 490)"
+}
+
+test "dragging the circle lets out chain, up to the longest" {
+  tab = open_chart()
+  begin_drag(tab, (320.0, 310.0), (270.0, 310.0))
+  expect tab.value("Chain of Kipper Row") == "250"
+  tab.point_at(chart, 20.0, 310.0)
+  tab.pointer_up()
+  expect tab.value("Chain of Kipper Row") == "300"
+  expect anchor_of(tab, "Kipper Row") == "translate(520 310)"
+}
+
+test "Escape gives up a drag" {
+  tab = open_chart()
+  begin_drag(tab, (520.0, 310.0), (300.0, 400.0))
+  tab.press("escape")
+  tab.point_at(chart, 200.0, 400.0)
+  tab.pointer_up()
+  expect anchor_of(tab, "Kipper Row") == "translate(520 310)"
+}
+
+test "a second finger doesn't disturb the first one's drag" {
+  tab = open_chart()
+  tab.finger_down(chart, 520.0, 310.0)
+  tab.finger_down(chart, 790.0, 480.0, finger: 2)
+  tab.finger_move(chart, 900.0, 480.0, finger: 2)
+  tab.finger_up(finger: 2)
+  tab.finger_move(chart, 400.0, 310.0)
+  tab.finger_up()
+  expect anchor_of(tab, "Kipper Row") == "translate(400 310)"
+  expect anchor_of(tab, "Rope Works") == "translate(760 470)"
+}
+
+test "a click on the water drops the selected raft's anchor, clear of the others" {
+  tab = open_chart()
+  tab.click(css("li button", text: "Sprat School"))
+  tab.point_at(chart, 370.0, 310.0)
+  tab.pointer_down()
+  tab.pointer_up()
+  expect anchor_of(tab, "Sprat School") == "translate(340 310)"
+}
+
+test "the arrow keys move an anchor, and farther with Shift" {
+  tab = open_tab("/")
+  tab.press_in("Anchor of Tally House", "up")
+  tab.press_in("Anchor of Tally House", "shift+right")
+  expect anchor_of(tab, "Tally House") == "translate(800 280)"
+}
+
+test "a raft reaches each hour's mark at that hour" {
+  tab = open_tab("/")
+  mark = tab.attribute(css(".hour", text: "11"), "transform")
+  tab.type("Time", "84")
+  expect mark is not none and tab.attribute(css(".raft", text: "Kipper Row"), "transform") == mark
+}

@@ -1,0 +1,106 @@
+// The parts of the chart that the player handles: the anchors, and the circle that a chain allows.
+import page
+import ../rules/clock { last_tick, ticks_per_hour, time_text }
+import ../rules/drift { Mooring, harbor_width }
+import ../rules/plan { anchor_spacing, grid }
+import ../state/grip { Part }
+import ../state/planner
+import ../state/playback
+import ./scene { Spot }
+import ./water { chart_width, margin }
+
+// On a chain that's shorter than this many meters, the hours would run into each other.
+const shortest_marked_chain = 70
+
+// Where the pointer is on the chart, in meters.
+pub fn pointed_at(event: PointerEvent) -> (Int, Int) {
+  box = page.rect("#chart") else panic("only the chart's own handlers ask")
+  scale = F64(chart_width) / box.width
+  x = ((event.client_x - box.x) * scale).round().to_int_clamped()
+  y = ((event.client_y - box.y) * scale).round().to_int_clamped()
+  (x - margin, y - margin)
+}
+
+pub fn grab(event: PointerEvent, raft: Size, part: Part) {
+  if event.button != 0 { return }
+  (x, y) = pointed_at(event)
+  grip.grab(event.id, raft, part, x, y)
+}
+
+fn nudge(event: KeyEvent, raft: Size) {
+  (across, down) = match event.key {
+    "ArrowLeft" => (-1, 0)
+    "ArrowRight" => (1, 0)
+    "ArrowUp" => (0, -1)
+    "ArrowDown" => (0, 1)
+    else => return
+  }
+
+  event.prevent_default()
+  stride = if event.shift { 5 * grid } else { grid }
+  mooring = planner.moorings[raft]
+  planner.try_anchor(raft, mooring.x + across * stride, mooring.y + down * stride)
+  planner.keep_draft()
+}
+
+pub view Anchor(raft: Size, mooring: Mooring) {
+  live district = planner.harbor.districts[raft]
+
+  <g
+    class="anchor"
+    class.chosen={raft == planner.selected}
+    class.fixed={@district.is_fixed}
+    transform="translate({mooring.x} {mooring.y})"
+    tabindex="0"
+    role="application"
+    aria-label="Anchor of {@district.name}"
+    aria-description="{mooring.x} m east, {mooring.y} m south"
+    on.focus={planner.select(raft)}
+    on.keydown={nudge(event, raft)}
+    on.pointerdown={grab(event, raft, :anchor)}
+    on.pointermove={}
+  >
+    <circle class="reach" r="28"/>
+    <circle class="buoy" r="14"/>
+    <path d="M0-5a2 2 0 1 1 .1 0V9M-4-2h8M-8 3q1 6 8 6t8-6"/>
+  </g>
+}
+
+// The selected raft's circle, and where the raft will be on each of the next twelve hours.
+pub view Swing() {
+  live raft = planner.selected
+  live mooring = planner.moorings[@raft]
+  live first_hour = playback.tick.round_up(ticks_per_hour)
+
+  if not planner.harbor.districts[@raft].is_fixed {
+    <g
+      class="swing"
+      transform="translate({@mooring.x} {@mooring.y})"
+      on.pointerdown={grab(event, @raft, :chain)}
+      on.pointermove={}
+    >
+      <circle class="band" r={@mooring.chain}/>
+      <circle class="line" r={@mooring.chain}/>
+    </g>
+  }
+  if @mooring.chain >= shortest_marked_chain {
+    for tick in @first_hour..=min(last_tick, @first_hour + 11 * ticks_per_hour) by ticks_per_hour {
+      <g class="hour" transform="translate({Spot.of(planner.forecast.frames[tick][@raft]).text()})">
+        <circle r="11"/>
+        <text y="4">{time_text(tick).first_bytes(2)}</text>
+      </g>
+    }
+  }
+}
+
+// While an anchor is being dragged, this shows the ground that the other anchors keep clear.
+pub view Clearances() {
+  held = grip.held else return
+
+  if held.part != :anchor { return }
+  for raft, mooring in planner.moorings key raft {
+    if raft != held.raft {
+      <circle class="clearance" cx={mooring.x} cy={mooring.y} r={anchor_spacing}/>
+    }
+  }
+}
