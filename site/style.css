@@ -19,18 +19,20 @@ main { display: grid; grid-template-columns: minmax(0, 1fr); gap: 12px; max-widt
 main > header { display: flex; flex-wrap: wrap; align-items: center; gap: 4px 24px }
 
 h1 { font-size: 1.6rem }
-h2, h3 { font-family: var(--font-heading) }
+h2, h3 { margin: 0; font-family: var(--font-heading) }
 h1 i { font-size: 1.1rem; font-weight: 400 }
 
 /* The chart gives up some width in a low window, so that the threads below it stay in sight. */
 .desk {
   display: grid;
-  grid-template-columns: minmax(0, max(760px, (100dvh - 380px) * 1.7)) minmax(330px, 1fr);
+  grid-template-columns: minmax(0, max(760px, (100dvh - 400px) * 1.7)) minmax(330px, 1fr);
   gap: 12px 20px;
   align-items: start;
 }
 
 .desk > .stack { --gap: 10px }
+
+.sheet { padding: 10px 16px; border: 1px solid var(--ruling); border-radius: 12px; background: var(--sheet) }
 
 @media (width < 900px) {
   main { padding-inline: 10px }

@@ -1,6 +1,7 @@
 import ./state/grip
 import ./views/chart { Chart }
 import ./views/ledger { Ledger }
+import ./views/threads { Threads }
 import ./views/transport { Transport }
 
 view Page() {
@@ -10,5 +11,6 @@ view Page() {
       <div class="stack"><Chart/><Transport/></div>
       <Ledger/>
     </div>
+    <Threads/>
   </main>
 }

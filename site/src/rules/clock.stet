@@ -18,10 +18,6 @@ pub fn Day.end(self) -> Int { @start + ticks_per_day }
 // The tick at which this day's clocks strike `hour`, where midnight is 24.
 pub fn Day.at(self, hour: Int) -> Int { @start + (hour - first_hour) * ticks_per_hour }
 
-pub fn day_of(tick: Int) -> Day {
-  if tick < ticks_per_day { :monday } else { :tuesday }
-}
-
 // The hours since midnight, with their fraction, for things that change smoothly.
 pub fn hour_of(time: F64) -> F64 {
   (time / F64(ticks_per_hour) + F64(first_hour)).floor_mod(24.0)

@@ -1,7 +1,7 @@
 // How a resident's day went.
 import ./clock { Day }
 import ./journey { Journey, Trip }
-import ./resident { Purpose, bedtime_hour }
+import ./resident { Purpose, bedtime_hour, waking_hour }
 
 // These go from worst to best, and a day gets the worst that applies.
 pub type Verdict =
@@ -35,4 +35,12 @@ pub fn good_days(journeys: [Journey]) -> Int {
 
 pub fn are_all_content(journeys: [Journey]) -> Bool {
   good_days(journeys) == Day.all.size * journeys.size
+}
+
+// Whether this is a night, from bedtime to waking, that the resident has to spend away from home.
+pub fn is_sleeping_out(journey: Journey, tick: Int) -> Bool {
+  Day.all.any(day => {
+    day.at(bedtime_hour) <= tick < day.at(24 + waking_hour)
+      and Verdict.of(journey, day) is :stranded(_)
+  })
 }

@@ -1,0 +1,44 @@
+// The layout of the threads. Time runs to the right, each raft has a lane, and each resident has a
+// line of their own in every lane, so that two threads never lie on top of each other.
+import ../rules/clock { last_tick }
+
+const label_width = 122
+const tick_width = 2
+const lane_padding = 7
+
+pub const top = 24
+pub const width = label_width + last_tick * tick_width + 16
+
+pub data Loom { rafts: Size, residents: Size }
+
+pub fn x_of(tick: Int) -> Int { label_width + tick * tick_width }
+pub fn x_at(time: F64) -> F64 { F64(label_width) + time * F64(tick_width) }
+
+pub fn tick_at(x: F64) -> Int {
+  ((x - F64(label_width)) / F64(tick_width)).round().to_int_clamped()
+}
+
+fn Loom.spacing(self) -> Int {
+  if @residents > 8 { 3 } else if @residents > 6 { 4 } else { 5 }
+}
+
+pub fn Loom.lane_height(self) -> Int { (@residents - 1) * @spacing() + 2 * lane_padding }
+pub fn Loom.lane_top(self, raft: Int) -> Int { top + raft * @lane_height() }
+pub fn Loom.lane_middle(self, raft: Int) -> Int { @lane_top(raft) + @lane_height() / 2 }
+pub fn Loom.height(self) -> Int { @lane_top(@rafts) }
+
+pub fn Loom.y_of(self, raft: Int, resident: Int) -> Int {
+  @lane_top(raft) + lane_padding + resident * @spacing()
+}
+
+// The thread runs level while the resident stays aboard, and leaps between lanes where they cross.
+pub fn Loom.thread(self, resident: Int, places: [Size]) -> Text {
+  var path = "M {x_of(0)} {@y_of(places[0], resident)}"
+  for tick in 1..places.size {
+    if places[tick] != places[tick - 1] {
+      path.add(" H {x_of(tick - 1)} L {x_of(tick)} {@y_of(places[tick], resident)}")
+    }
+  }
+
+  "{path} H {x_of(places.size - 1)}"
+}

@@ -1,0 +1,171 @@
+// Each resident's journey, drawn as a thread through time.
+import ../rules/clock { Day, last_tick, ticks_per_hour, time_text }
+import ../rules/journey { Journey }
+import ../rules/resident { bedtime_hour, waking_hour }
+import ../rules/verdict { Verdict, lateness }
+import ../state/following
+import ../state/planner
+import ../state/playback
+import ./loom { Loom, tick_at, top, width, x_at, x_of }
+import ./people { NameTag, color_of }
+
+// These are the hours from bedtime to waking.
+const nights = [
+  (0, Day.monday.at(waking_hour)),
+  (Day.monday.at(bedtime_hour), Day.tuesday.at(waking_hour)),
+  (Day.tuesday.at(bedtime_hour), last_tick),
+]
+
+live layout = Loom {
+  rafts: planner.harbor.districts.size,
+  residents: planner.harbor.residents.size,
+}
+
+pub view Threads() {
+  var is_scrubbing = false
+
+  fn scrub(event: PointerEvent) {
+    if @is_scrubbing {
+      playback.stop_at(tick_at(event.x * F64(width) / event.width))
+    }
+  }
+
+  <section class="sheet">
+    <header>
+      <h2>"Threads through time"</h2>
+      for index in 0..planner.harbor.residents.size { <NameTag index={index}/> }
+    </header>
+    <div class="scroller">
+      <svg
+        id="threads"
+        viewBox="0 0 {width} {@layout.height() + 2}"
+        role="img"
+        aria-label="Each resident's journey from raft to raft"
+        on.pointerdown={
+          @is_scrubbing = event.button == 0
+          scrub(event)
+        }
+        on.pointermove={scrub(event)}
+        on.pointerup={@is_scrubbing = false}
+        on.pointercancel={@is_scrubbing = false}
+      >
+        <Hours/>
+        <Lanes/>
+        <Meetings/>
+        for index, journey in planner.forecast.journeys key index {
+          <Thread index={index} journey={journey}/>
+        }
+        <path class="now" d="M {x_at(playback.time).to_fixed(1)} {top - 4} V {@layout.height()}"/>
+      </svg>
+    </div>
+    <Legend/>
+  </section>
+}
+
+view Hours() {
+  for i, night in nights key i {
+    <rect
+      class="night"
+      x={x_of(night.0)}
+      y={top}
+      width={x_of(night.1) - x_of(night.0)}
+      height={@layout.height() - top}
+    />
+  }
+  for day in Day.all {
+    for hour in waking_hour..waking_hour + 24 by 3 {
+      x = x_of(day.at(hour))
+      <path class="ruling" d="M {x} {top} V {@layout.height()}"/>
+      <text class="time" class.dawn={hour == waking_hour} x={x} y="14">
+        if hour == waking_hour { "{day.label} " }
+        {time_text(day.at(hour))}
+      </text>
+    }
+  }
+}
+
+view Lanes() {
+  for raft, district in planner.harbor.districts key raft {
+    <text class="lane" y={@layout.lane_middle(raft) + 5}>{district.name}</text>
+  }
+  for edge in 0..=@layout.rafts {
+    <path class="edge" d="M 0 {@layout.lane_top(edge)} H {x_of(last_tick)}"/>
+  }
+}
+
+// A meeting is a patch in each raft's lane, and a tie between the two.
+view Meetings() {
+  live meetings = planner.forecast.logbook.meetings()
+
+  for i, meeting in @meetings key i {
+    (left, right) = (x_of(meeting.from), x_of(meeting.until))
+    (upper, lower) = meeting.pair
+    <g class="meeting">
+      <path d="M {(left + right) / 2} {@layout.lane_top(upper + 1) - 3} V {@layout.lane_top(lower) + 3}"/>
+      for raft in [upper, lower] {
+        <rect
+          x={left}
+          y={@layout.lane_top(raft) + 3}
+          width={right - left}
+          height={@layout.lane_height() - 6}
+          rx="4"
+        />
+      }
+    </g>
+  }
+}
+
+view Thread(index: Size, journey: Journey) {
+  live is_faint = following.resident is some(other) and other != index
+
+  <g
+    class="thread"
+    class.faint={@is_faint}
+    style.color={color_of(index)}
+    data-name={planner.harbor.residents[index].name}
+  >
+    <path class="line" d={@layout.thread(index, journey.places)}/>
+    for i, trip in journey.trips key i {
+      y = @layout.y_of(trip.goal, index)
+      if trip.arrival is some(tick) {
+        if trip.errand is some(errand) {
+          <path class="stay" d="M {x_of(tick)} {y} H {x_of(tick + errand.hours * ticks_per_hour)}"/>
+        }
+        if lateness(trip) > 0 { <circle class="late" cx={x_of(tick)} cy={y} r="4"/> }
+      } else if trip.errand is some(errand) {
+        <Cross x={x_of(trip.day.at(errand.due_hour))} y={y}/>
+      }
+    }
+    for day in Day.all {
+      if Verdict.of(journey, day) is :stranded(raft) {
+        // Several people may share a floor, so their moons are spread through the night.
+        <Moon x={x_of(day.at(bedtime_hour)) + 10 + 15 * (index % 6)} y={@layout.y_of(raft, index)}/>
+      }
+    }
+  </g>
+}
+
+view Cross(x: Int, y: Int) {
+  <path class="missed" d="M {x - 4} {y - 4} l 8 8 m 0 -8 l -8 8"/>
+}
+
+view Moon(x: Int, y: Int) {
+  <path class="moon" d="M {x} {y - 8} a 8 8 0 1 0 8 8 a 5.7 5.7 0 0 1 -8 -8 z"/>
+}
+
+view Legend() {
+  <ul>
+    <Key label="Decks touch">
+      <g class="meeting"><rect y="2" width="20" height="16" rx="4"/></g>
+    </Key>
+    <Key label="Aboard"><path class="line" d="M 0 10 H 20"/></Key>
+    <Key label="Busy there"><path class="stay" d="M 2 10 H 18"/></Key>
+    <Key label="Late"><circle class="late" cx="10" cy="10" r="4"/></Key>
+    <Key label="Never came"><Cross x={10} y={10}/></Key>
+    <Key label="Stranded overnight"><Moon x={10} y={10}/></Key>
+  </ul>
+}
+
+view Key(label: Str, children: view()) {
+  <li><svg viewBox="0 0 20 20" width="18" aria-hidden="true">children()</svg>{label}</li>
+}

@@ -1,0 +1,62 @@
+// In the first harbor, Kipper Row meets the school until tick 49 and again from 145, and the Rope
+// Works from 57 and from 206. The Rope Works meets Tally House from 63. Tuesday is 298 ticks later.
+// Tick t is drawn at x = 122 + 2t, and resident n on raft r at y = 31 + 39r + 5n.
+import test_tabs { css, open_tab }
+
+with test_tabs
+
+test "Ada's thread changes rafts at the Rope Works, and never leaves the office" {
+  tab = open_tab("/")
+  expect tab.attribute(css("[data-name=Ada] .line"), "d")
+    == "M 122 31 H 236 L 238 148 H 248 L 250 70 H 1274"
+  expect tab.attribute(css("[data-name=Ada] .line + .stay"), "d") == "M 250 70 H 442"
+  expect tab.attribute(css("[data-name=Ada] .late"), "cx") == "250"
+  expect tab.count(css("[data-name=Ada] .moon")) == 2 and tab.count(css(".thread .moon")) == 4
+}
+
+test "Cleo's thread goes to school and back on both days" {
+  tab = open_tab("/")
+  expect tab.attribute(css("[data-name=Cleo] .line"), "d")
+    == "M 122 41 H 170 L 172 119 H 412 L 414 41 H 746 L 748 119 H 1008 L 1010 41 H 1274"
+}
+
+test "each meeting is marked in both rafts' lanes" {
+  tab = open_tab("/")
+  expect tab.count(css("#threads .meeting")) == 12
+  expect tab.attribute(css(".meeting rect[x='248'][y='{each(66, 144)}']"), "width") == "26"
+}
+
+test "errands that are missed are crossed out" {
+  tab = open_tab("/")
+  expect tab.count(css(".thread .missed")) == 0
+  tab.type("Chain of Kipper Row", "20")
+  expect tab.count(css("[data-name=Ada] .missed")) == 2 and tab.count(css(".thread .missed")) == 12
+}
+
+test "a resident can be picked out, and let go again" {
+  tab = open_tab("/")
+  tab.click(css("header .tag", text: "Dov"))
+  expect tab.attribute(css(".thread:not(.faint)"), "data-name") == "Dov"
+  expect tab.texts(css(".person:has(.halo)")) == ["D"]
+  tab.click(css("header .tag", text: "Dov"))
+  expect tab.count(css(".faint")) == 0
+}
+
+test "those who are stranded snore on the chart, from midnight until they wake" {
+  tab = open_tab("/")
+  for (tick, sleepers) in [(10, 0), (239, 0), (240, 2), (311, 2), (312, 0), (576, 2)] {
+    tab.type("Time", "{tick}")
+    expect tab.count(css(".snore")) == sleepers
+  }
+}
+
+test "dragging along the threads sets the time" {
+  tab = open_tab("/")
+  tab.resize(1440, 1000)
+  tab.point_at(css("#threads"), 200.0, 50.0)
+  tab.pointer_down()
+  tab.point_at(css("#threads"), 602.0, 50.0)
+  tab.pointer_up()
+  tab.point_at(css("#threads"), 900.0, 50.0)
+  expect tab.texts(css(".clock")) == ["Tuesday 00:00"]
+}
