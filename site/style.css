@@ -34,7 +34,10 @@ h1 i { font-size: 1.1rem; font-weight: 400 }
 
 .sheet { padding: 10px 16px; border: 1px solid var(--ruling); border-radius: 12px; background: var(--sheet) }
 
+.both-days { display: grid; grid-template-columns: 1fr 1fr; gap: 16px 40px }
+.both-days h3 { padding-bottom: 4px; border-bottom: 1px solid var(--ruling); font-size: 1.1rem }
+
 @media (width < 900px) {
   main { padding-inline: 10px }
-  .desk { grid-template-columns: minmax(0, 1fr) }
+  .desk, .both-days { grid-template-columns: minmax(0, 1fr) }
 }

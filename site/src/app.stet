@@ -1,5 +1,6 @@
 import ./state/grip
 import ./views/chart { Chart }
+import ./views/gazette { Gazette }
 import ./views/ledger { Ledger }
 import ./views/threads { Threads }
 import ./views/transport { Transport }
@@ -12,5 +13,6 @@ view Page() {
       <Ledger/>
     </div>
     <Threads/>
+    <Gazette/>
   </main>
 }

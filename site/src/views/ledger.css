@@ -6,7 +6,7 @@ h2 { font-size: 1.45rem; line-height: 1.1 }
   display: grid;
   grid-template-columns: 1fr auto;
   gap: 4px;
-  padding: 8px 14px 12px;
+  padding: 8px 14px;
   border: 1px solid var(--ruling);
   border-radius: 10px;
   background: var(--sheet);
@@ -14,6 +14,8 @@ h2 { font-size: 1.45rem; line-height: 1.1 }
 .score b { font: 700 1.3rem var(--font-heading); font-variant-numeric: lining-nums }
 .bar { grid-column: 1 / -1; border-radius: 3px; background: var(--ruling); overflow: hidden }
 .bar div { height: 6px; background: var(--good); transition: width 0.25s }
+.verdict { grid-column: 1 / -1; color: var(--bad); font-weight: 600 }
+.solved .verdict { color: var(--good) }
 .solved { border-color: var(--good); background: #e6f3e2 }
 
 ul { margin: 0; padding: 0; list-style: none }

@@ -5,6 +5,7 @@ import ../rules/drift { longest_chain, shortest_chain }
 import ../rules/harbor { District }
 import ../rules/journey { head_counts }
 import ../rules/plan { chain_step, chain_used }
+import ../rules/report { headline }
 import ../rules/verdict { good_days }
 import ../state/planner
 import ../state/playback
@@ -33,6 +34,7 @@ view Score() {
     <p class="days"><b>"{@good} of {@possible}"</b>" good days"</p>
     <p class="spent"><b>"{chain_used(planner.moorings).with_commas()} m"</b>" of chain"</p>
     <div class="bar"><div style.width="{100 * @good / @possible}%"></div></div>
+    <p class="verdict">{headline(planner.harbor, planner.forecast.journeys)}</p>
   </div>
 }
 
