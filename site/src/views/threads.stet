@@ -6,6 +6,7 @@ import ../rules/verdict { Verdict, lateness }
 import ../state/following
 import ../state/planner
 import ../state/playback
+import ./diary_page { DiaryPage }
 import ./loom { Loom, tick_at, top, width, x_at, x_of }
 import ./people { NameTag, color_of }
 
@@ -33,6 +34,7 @@ pub view Threads() {
   <section class="sheet">
     <header>
       <h2>"Threads through time"</h2>
+      <span class="muted">"Follow"</span>
       for index in 0..planner.harbor.residents.size { <NameTag index={index}/> }
     </header>
     <div class="scroller">
@@ -59,6 +61,7 @@ pub view Threads() {
       </svg>
     </div>
     <Legend/>
+    if following.resident is some(resident) { <DiaryPage resident={resident}/> }
   </section>
 }
 
