@@ -17,8 +17,10 @@
 
 main { display: grid; grid-template-columns: minmax(0, 1fr); gap: 12px; max-width: 1360px; margin: auto; padding: 12px 24px 48px }
 main > header { display: flex; flex-wrap: wrap; align-items: center; gap: 4px 24px }
+[role="tablist"] { max-width: 100%; margin: 0 0 0 auto }
+[role="tabpanel"] { margin: 0; padding: 0 }
 
-h1 { font-size: 1.6rem }
+h1 { margin: 0; font-size: 1.6rem }
 h2, h3 { margin: 0; font-family: var(--font-heading) }
 h1 i { font-size: 1.1rem; font-weight: 400 }
 
@@ -32,7 +34,7 @@ h1 i { font-size: 1.1rem; font-weight: 400 }
 
 .desk > .stack { --gap: 10px }
 
-.sheet { padding: 10px 16px; border: 1px solid var(--ruling); border-radius: 12px; background: var(--sheet) }
+.sheet { grid-column: 1 / -1; padding: 10px 16px; border: 1px solid var(--ruling); border-radius: 12px; background: var(--sheet) }
 
 .both-days { display: grid; grid-template-columns: 1fr 1fr; gap: 16px 40px }
 .both-days h3 { padding-bottom: 4px; border-bottom: 1px solid var(--ruling); font-size: 1.1rem }

@@ -1,5 +1,6 @@
 // How rafts move. In each tick the current carries them, they shoulder each other aside, and the
 // shore and their chains hold them back.
+import json { Json }
 import ./clock { last_tick }
 import ./geometry { Point, centimeters_per_meter, tether }
 import ./tide { Tide, ticks_per_turn }
@@ -17,6 +18,8 @@ pub type Chain = Int where shortest_chain <= it <= longest_chain
 pub type Radius = Int where 30 <= it <= 60
 
 pub data Mooring { x: Int, y: Int, chain: Chain }
+pub Mooring is Json
+
 pub data Raft { mooring: Mooring, radius: Radius }
 
 // Where the middle of each raft is at one tick.

@@ -1,25 +1,54 @@
-// The harbor that's being planned, the plan, and what comes of it.
+// The harbor that's being planned, the plan, and what comes of it. Plans are saved in the browser.
+import json { Json }
+import storage
 import ../rules/drift { Chain, Mooring }
 import ../rules/harbors { harbors }
 import ../rules/outcome { Outcome }
-import ../rules/plan { Plan, anchored_near, is_lawful, starting_plan }
+import ../rules/plan { Plan, anchored_near, chain_used, is_lawful, starting_plan }
 import ../rules/verdict { are_all_content }
 
-pub live harbor = harbors[0]
+// The maps go by a harbor's id. A record is the least chain that has solved its harbor.
+data Saved {
+  last_harbor: Text = "",
+  plans: Map<Text, Plan> = Map(),
+  records: Map<Text, Int> = Map(),
+}
 
-var kept = starting_plan(@harbor)
+Saved is Json
+
+live store = storage.slot("moorings", Saved {})
+
+// This is only read from storage as the page opens, so that two tabs can be in different harbors.
+pub var harbor_index: Size = harbors.find_where(it => it.id == @store.value.last_harbor) else 0
 
 // The plan as it is partway through a gesture, which will either keep it or discard it.
 var draft: Plan? = none
 
-// The raft that the player is working on.
-pub var selected: Size = 0
+var picked: Size? = none
+
+pub live harbor = harbors[@harbor_index]
+
+// The raft that the player is working on, which starts as the first that they can move.
+pub live selected: Size = @picked else @harbor.districts.find_where(it => not it.is_fixed) else 0
+
+live kept = match @store.value.plans.get(@harbor.id) {
+  some(saved) if is_lawful(@harbor, saved) => saved
+  else => starting_plan(@harbor)
+}
 
 pub live moorings = @draft else @kept
 pub live forecast = Outcome.of(@harbor, @moorings)
 pub live is_solved = are_all_content(@forecast.journeys)
+pub live records = @store.value.records
 
-pub fn select(raft: Size) { @selected = raft }
+pub fn open_harbor(index: Size) {
+  @harbor_index = index
+  @draft = none
+  @picked = none
+  @store.change(saved => saved.last_harbor = harbors[index].id)
+}
+
+pub fn select(raft: Size) { @picked = raft }
 
 pub fn try_chain(raft: Size, chain: Chain) {
   try_mooring(raft, Mooring { ..@moorings[raft], chain })
@@ -32,10 +61,21 @@ pub fn try_anchor(raft: Size, x: Int, y: Int) {
 fn try_mooring(raft: Size, mooring: Mooring) {
   var changed = copy @moorings
   changed[raft] = mooring
-  @selected = raft
+  @picked = raft
   if is_lawful(@harbor, changed) { @draft = changed }
 }
 
-pub fn keep_draft() { @kept = @draft.take() else return }
+pub fn keep_draft() { save(@draft.take() else return) }
 
 pub fn discard_draft() { @draft = none }
+
+fn save(chosen: Plan) {
+  id = copy @harbor.id
+  does_solve = are_all_content(Outcome.of(@harbor, chosen).journeys)
+  @store.change(saved => {
+    saved.plans[id] = chosen
+    if does_solve {
+      saved.records[id] = min(chain_used(chosen), saved.records.get(id) else Int.max_value())
+    }
+  })
+}

@@ -29,6 +29,11 @@ pub fn stop_at(wanted: Int) {
   @time = F64(wanted.clamp(0, last_tick))
 }
 
+pub fn rewind() {
+  @is_playing = false
+  @time = daybreak
+}
+
 pub fn set_pace(chosen: Pace) { @pace = chosen }
 
 task turn_the_tide {

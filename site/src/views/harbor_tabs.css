@@ -1,0 +1,1 @@
+.medal { display: inline-flex; color: var(--good) }
