@@ -5,19 +5,20 @@
 :root {
   --ink: #1d2f3c;
   --faded-ink: #55636b;
+  --paper: #f5efe0;
   --sheet: #fffcf4;
   --ruling: #ddd2b8;
   --brass: #ffd166;
   --good: #22704a;
   --bad: #b23a26;
-  --background: #f5efe0;
-  --foreground: #1d2f3c;
   --font-heading: "Iowan Old Style", "Palatino Linotype", Palatino, Georgia, serif;
 }
 
+:root, body, main { background: var(--paper); color: var(--ink) }
+
 main { display: grid; grid-template-columns: minmax(0, 1fr); gap: 12px; max-width: 1360px; margin: auto; padding: 12px 24px 48px }
 main > header { display: flex; flex-wrap: wrap; align-items: center; gap: 4px 24px }
-[role="tablist"] { max-width: 100%; margin: 0 0 0 auto }
+[role="tablist"] { max-width: 100%; margin: 0 auto }
 [role="tabpanel"] { margin: 0; padding: 0 }
 
 h1 { margin: 0; font-size: 1.6rem }

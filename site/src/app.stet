@@ -1,20 +1,33 @@
+import widgets/shortcuts
 import widgets/tabs
+import widgets/tooltips
 import ./state/grip
 import ./state/planner
 import ./views/chart { Chart }
+import ./views/commands { carry_out, commands }
 import ./views/gazette { Gazette }
 import ./views/harbor_tabs { HarborTabs }
+import ./views/help { Help }
 import ./views/ledger { Ledger }
 import ./views/threads { Threads }
 import ./views/transport { Transport }
 
 view Page() {
-  <main class="light" on.keydown.escape={grip.cancel()}>
+  var listener = shortcuts.Listener()
+
+  fn hear(key: KeyEvent) {
+    if key.key == "Escape" { grip.cancel() }
+    if @listener.press(key, commands) is some(order) { carry_out(order) }
+  }
+
+  <main class="light" on.keydown={hear(event)}>
     <header>
       <h1>"Moorings " <i>"for a Drifting City"</i></h1>
       <HarborTabs/>
+      <Help/>
     </header>
     <tabs.Panel id="harbors"><Desk key={planner.harbor_index}/></tabs.Panel>
+    <tooltips.Tooltips/>
   </main>
 }
 

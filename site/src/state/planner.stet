@@ -1,6 +1,7 @@
 // The harbor that's being planned, the plan, and what comes of it. Plans are saved in the browser.
 import json { Json }
 import storage
+import extra/undo
 import ../rules/drift { Chain, Mooring }
 import ../rules/harbors { harbors }
 import ../rules/outcome { Outcome }
@@ -16,7 +17,9 @@ data Saved {
 
 Saved is Json
 
-live store = storage.slot("moorings", Saved {})
+var history = undo.History<Plan>.new()
+
+live store = storage.slot("moorings", Saved {}, on.outside_change: @history.clear())
 
 // This is only read from storage as the page opens, so that two tabs can be in different harbors.
 pub var harbor_index: Size = harbors.find_where(it => it.id == @store.value.last_harbor) else 0
@@ -40,11 +43,14 @@ pub live moorings = @draft else @kept
 pub live forecast = Outcome.of(@harbor, @moorings)
 pub live is_solved = are_all_content(@forecast.journeys)
 pub live records = @store.value.records
+pub live can_undo = @history.can_undo()
+pub live can_redo = @history.can_redo()
 
 pub fn open_harbor(index: Size) {
   @harbor_index = index
   @draft = none
   @picked = none
+  @history.clear()
   @store.change(saved => saved.last_harbor = harbors[index].id)
 }
 
@@ -65,11 +71,30 @@ fn try_mooring(raft: Size, mooring: Mooring) {
   if is_lawful(@harbor, changed) { @draft = changed }
 }
 
-pub fn keep_draft() { save(@draft.take() else return) }
+pub fn keep_draft() { adopt(@draft.take() else return) }
 
 pub fn discard_draft() { @draft = none }
 
+pub fn start_over() { adopt(starting_plan(@harbor)) }
+
+pub fn step_back() {
+  var current = copy @kept
+  if @history.undo(edit current) { save(current) }
+}
+
+pub fn step_forward() {
+  var current = copy @kept
+  if @history.redo(edit current) { save(current) }
+}
+
+fn adopt(chosen: Plan) {
+  if chosen == @kept { return }
+  @history.record(@kept)
+  save(chosen)
+}
+
 fn save(chosen: Plan) {
+  @draft = none
   id = copy @harbor.id
   does_solve = are_all_content(Outcome.of(@harbor, chosen).journeys)
   @store.change(saved => {

@@ -34,7 +34,9 @@ pub view Chart() {
     on.pointerup={grip.release(event.id)}
     on.pointercancel={grip.cancel()}
   >
-    <g class="water" on.click={drop_anchor(event)}><Water reserves={planner.harbor.reserves}/></g>
+    <g class="water" role="presentation" on.click={drop_anchor(event)}>
+      <Water reserves={planner.harbor.reserves}/>
+    </g>
     <Nightfall time={playback.time}/>
     <Current tide={planner.harbor.tide} time={playback.time}/>
     <Clearances/>

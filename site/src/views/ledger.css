@@ -1,5 +1,6 @@
-aside { display: flex; flex-direction: column; gap: 10px }
-h2 { font-size: 1.45rem; line-height: 1.1 }
+aside { display: flex; flex-direction: column; gap: 8px }
+header { display: flex; align-items: center }
+h2 { flex: 1; font-size: 1.45rem; line-height: 1.1 }
 .brief { line-height: 1.45 }
 
 .score {

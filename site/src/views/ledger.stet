@@ -10,12 +10,13 @@ import ../rules/verdict { good_days }
 import ../state/planner
 import ../state/playback
 import ./buildings { Building }
+import ./commands { HistoryButtons }
 
 pub view Ledger() {
   live aboard = head_counts(planner.forecast.journeys, planner.moorings.size, playback.tick)
 
   <aside>
-    <h2>{planner.harbor.name}</h2>
+    <header><h2>{planner.harbor.name}</h2><HistoryButtons/></header>
     <p class="brief">{planner.harbor.brief}</p>
     <Score/>
     <ul aria-label="Rafts">

@@ -1,0 +1,66 @@
+import test_tabs { css, open_tab, role }
+
+with test_tabs
+
+const slider = "Chain of Kipper Row"
+
+test "changes can be undone and redone, and so can starting over" {
+  tab = open_tab("/")
+  tab.type(slider, "120")
+  tab.click("Start over")
+  tab.click("Start over")
+  expect tab.value(slider) == "200"
+  tab.click("Undo")
+  expect tab.value(slider) == "120"
+  tab.press("ctrl+z")
+  expect tab.value(slider) == "200" and tab.is_disabled("Undo")
+  tab.click("Redo")
+  tab.reload()
+  expect tab.value(slider) == "120"
+}
+
+test "a whole drag is one step, and Undo in the middle of one gives up just that" {
+  tab = open_tab("/")
+  tab.point_at(css("#chart"), 520.0, 310.0)
+  tab.pointer_down()
+  for x in [480.0, 440.0, 400.0] { tab.point_at(css("#chart"), x, 310.0) }
+
+  tab.pointer_up()
+  tab.pointer_down()
+  tab.point_at(css("#chart"), 300.0, 310.0)
+  tab.press("ctrl+z")
+  tab.pointer_up()
+  expect tab.attribute("Anchor of Kipper Row", "transform") == "translate(400 310)"
+  tab.click("Undo")
+  expect tab.attribute("Anchor of Kipper Row", "transform") == "translate(520 310)"
+}
+
+test "Undo never reaches into another harbor, or over another tab's work" {
+  tab = open_tab("/")
+  tab.type(slider, "120")
+  expect not tab.is_disabled("Undo")
+  if each(true, false) {
+    tab.click(role(:tab, "The Gut"))
+  } else {
+    open_tab("/").type(slider, "90")
+  }
+
+  expect tab.is_disabled("Undo")
+}
+
+test "the keys run the tides and step through the hours" {
+  tab = open_tab("/")
+  tab.press("p")
+  expect tab.is_visible("Hold the tides")
+  for key in [",", ",", ",", "."] { tab.press(key) }
+
+  expect tab.texts(css(".clock")) == ["Monday 05:00"]
+}
+
+test "the help opens and closes" {
+  tab = open_tab("/")
+  tab.click("How to play")
+  expect tab.is_visible("The moorings")
+  tab.click("Back to the harbor")
+  expect not tab.is_visible("The moorings")
+}

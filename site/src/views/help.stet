@@ -1,0 +1,48 @@
+// How to play.
+import icons { Icon }
+import widgets/dialog
+import widgets/shortcuts
+import ../rules/plan { anchor_spacing }
+import ../rules/resident { hours_of_grace }
+import ./commands { commands }
+
+pub view Help() {
+  var is_open = false
+
+  <button class="ghost" on.click={@is_open = true}>
+    <Icon name={icons.life_buoy}/>"How to play"
+  </button>
+  if @is_open {
+    <dialog.Dialog aria-label="How to play" on.close={@is_open = false}>
+      <article>
+        <h2 tabindex="-1" autofocus>"How to play"</h2>
+        <p>
+          "Moor the rafts so that everyone has two " <b>"good days"</b>
+          ": on time for every errand, and home by midnight. Then see how little chain you can do it with."
+        </p>
+        <h3>"The moorings"</h3>
+        <p>
+          "Drag an anchor or its raft, or click the water to drop the selected raft's anchor there. "
+          "Anchors have to be {anchor_spacing} m apart. To measure out chain, drag the gold circle or "
+          "use the raft's slider. The gold numbers show where the raft will be on each hour."
+        </p>
+        <h3>"The tide"</h3>
+        <p>
+          "The current turns full circle in 12 h 25 min, so a morning's meeting comes round again in "
+          "the evening, and 50 minutes later on Tuesday. Rafts on equal chains swing in step and keep "
+          "their distance. To bring two together, give one a long chain and the other a short one."
+        </p>
+        <h3>"The residents"</h3>
+        <p>
+          "They set out at six and take whichever way arrives first, over any decks that touch. They "
+          "skip an errand if they'd be over {hours_of_grace} hours late. If there's no way home by "
+          "four in the morning, they sleep where they are. Press a name to read that person's diary."
+        </p>
+        <h3>"The keys"</h3>
+        <p>"The arrows move an anchor that has the focus, and Escape gives up a drag."</p>
+        <shortcuts.Sheet commands={commands}/>
+        <button class="primary" on.click={@is_open = false}>"Back to the harbor"</button>
+      </article>
+    </dialog.Dialog>
+  }
+}
