@@ -39,7 +39,7 @@ fn herring_sound() -> Harbor {
 
 fn the_gut() -> Harbor {
   (terrace, cannery, school) = (0, 1, 2)
-  shift = errand(:work, cannery, due: 11, hours: 4)
+  shift = errand(:work, cannery, due: 11, hours: 5)
   lessons = errand(:school, school, due: 9, hours: 6)
 
   Harbor {
@@ -61,7 +61,7 @@ fn the_gut() -> Harbor {
       person("Kit", "pupil", terrace, [lessons]),
       person("Lena", "pupil", terrace, [lessons]),
     ],
-    pilots_plan: [at(320, 310, 20), at(780, 310, 20), at(610, 420, 230), at(760, 520, 250)],
+    pilots_plan: [at(320, 310, 20), at(780, 310, 20), at(590, 510, 250), at(570, 190, 260)],
   }
 }
 

@@ -3,6 +3,7 @@ import ../state/grip
 import ../state/planner
 import ../state/playback
 import ./people { People }
+import ./pilotage { PilotsMarks }
 import ./rafts { Deck }
 import ./scene { Spot, chain_path, raft_spots }
 import ./tackle { Anchor, Clearances, Swing, grab, pointed_at }
@@ -58,5 +59,6 @@ pub view Chart() {
       />
     }
     <People spots={@spots}/>
+    <PilotsMarks/>
   </svg>
 }

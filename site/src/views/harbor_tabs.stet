@@ -6,7 +6,7 @@ import ../state/grip
 import ../state/planner
 import ../state/playback
 
-fn sail_to(index: Size) {
+pub fn sail_to(index: Size) {
   if index == planner.harbor_index { return }
   grip.cancel()
   playback.rewind()

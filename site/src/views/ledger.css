@@ -1,6 +1,7 @@
 aside { display: flex; flex-direction: column; gap: 8px }
 header { display: flex; align-items: center }
 h2 { flex: 1; font-size: 1.45rem; line-height: 1.1 }
+.tip { color: var(--faded-ink); font-size: 0.85rem }
 .brief { line-height: 1.45 }
 
 .score {
@@ -25,7 +26,7 @@ li {
   grid-template-columns: 9rem minmax(0, 1fr) 2.8rem 2.1rem;
   align-items: center;
   gap: 8px;
-  height: 34px;
+  height: 31px;
   margin: 0;
   padding: 0 8px;
   border-radius: 8px;

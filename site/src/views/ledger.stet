@@ -11,6 +11,7 @@ import ../state/planner
 import ../state/playback
 import ./buildings { Building }
 import ./commands { HistoryButtons }
+import ./pilotage { NextStep, Par }
 
 pub view Ledger() {
   live aboard = head_counts(planner.forecast.journeys, planner.moorings.size, playback.tick)
@@ -24,6 +25,9 @@ pub view Ledger() {
         <RaftRow raft={raft} district={district} aboard={@aboard[raft]}/>
       }
     </ul>
+    <p class="tip">"Drag an anchor to move it, or the gold circle to let out chain."</p>
+    <div class="row"><NextStep/></div>
+    <Par/>
   </aside>
 }
 

@@ -1,0 +1,14 @@
+.mark { pointer-events: none }
+circle, path { fill: none; stroke: #ff8fc7; stroke-width: 3 }
+text {
+  fill: #ffd9ec;
+  font: italic 700 18px var(--font-heading);
+  text-anchor: middle;
+  stroke: var(--ink);
+  stroke-width: 4;
+  stroke-linejoin: round;
+  paint-order: stroke;
+}
+
+.onward { border-color: transparent; background: var(--good); color: #fff }
+.par { color: var(--faded-ink); font-size: 0.85rem }
