@@ -1,5 +1,6 @@
 import widgets/shortcuts
 import widgets/tabs
+import widgets/toasts
 import widgets/tooltips
 import ./state/grip
 import ./state/planner
@@ -27,6 +28,7 @@ view Page() {
       <Help/>
     </header>
     <tabs.Panel id="harbors"><Desk key={planner.harbor_index}/></tabs.Panel>
+    <toasts.ToastList/>
     <tooltips.Tooltips/>
   </main>
 }

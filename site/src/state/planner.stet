@@ -87,7 +87,8 @@ pub fn step_forward() {
   if @history.redo(edit current) { save(current) }
 }
 
-fn adopt(chosen: Plan) {
+// Changes the whole plan, as one step that can be undone.
+pub fn adopt(chosen: Plan) {
   if chosen == @kept { return }
   @history.record(@kept)
   save(chosen)

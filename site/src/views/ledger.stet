@@ -12,6 +12,7 @@ import ../state/playback
 import ./buildings { Building }
 import ./commands { HistoryButtons }
 import ./pilotage { NextStep, Par }
+import ./sharing { ShareButton }
 
 pub view Ledger() {
   live aboard = head_counts(planner.forecast.journeys, planner.moorings.size, playback.tick)
@@ -26,7 +27,7 @@ pub view Ledger() {
       }
     </ul>
     <p class="tip">"Drag an anchor to move it, or the gold circle to let out chain."</p>
-    <div class="row"><NextStep/></div>
+    <div class="row"><NextStep/><ShareButton/></div>
     <Par/>
   </aside>
 }

@@ -1,0 +1,39 @@
+// Sending a plan to a friend, and opening one that a friend has sent.
+import browser
+import icons { Icon }
+import router
+import widgets/toasts
+import ../rules/harbors { harbors }
+import ../rules/link
+import ../state/planner
+
+task open_shared_plan {
+  text = router.query("plan") else return
+
+  // If the plan stayed in the address, a reload would put it back over any later work.
+  router.replace("/")
+  if link.parse(harbors, text) is some((index, plan)) {
+    planner.open_harbor(index)
+    planner.adopt(plan)
+    if planner.can_undo {
+      toasts.show("This plan came from a link. Undo brings yours back.")
+    }
+  } else {
+    toasts.show("That link has no plan that can be moored.", kind: :warning)
+  }
+}
+
+action copy_link() {
+  skip if running
+
+  address = "{window.origin}/?plan={link.write(planner.harbor, planner.moorings)}"
+  if await Clipboard.write(address) {
+    toasts.show("A link to this plan has been copied.", kind: :success)
+  } else {
+    toasts.show("Copy this link: {address}", duration: 0s)
+  }
+}
+
+pub view ShareButton() {
+  <button on.click={copy_link()}><Icon name={icons.link}/>"Share this plan"</button>
+}

@@ -1,0 +1,39 @@
+import test_tabs { css, open_tab, role }
+
+with test_tabs
+
+const shared = "/?plan=the-gut_320.310.20_780.310.20_550.400.190_900.130.85"
+
+test "sharing copies a whole link to the plan" {
+  tab = open_tab("/?from=elsewhere#top")
+  tab.click(role(:tab, "The Gut"))
+  tab.type("Chain of Old Tub", "85")
+  tab.click("Share this plan")
+  address = tab.copied() else ""
+  expect address.starts_with("http") and address.ends_with(shared)
+}
+
+test "a link opens its plan, and Undo brings back the one that it replaced" {
+  tab = open_tab("/")
+  tab.click(role(:tab, "The Gut"))
+  tab.type("Chain of Old Tub", "200")
+  other = open_tab(shared)
+  expect other.value("Chain of Old Tub") == "85"
+  expect other.is_visible("This plan came from a link. Undo brings yours back.")
+  other.click("Undo")
+  expect other.value("Chain of Old Tub") == "200"
+}
+
+test "work on a shared plan survives a reload" {
+  tab = open_tab(shared)
+  tab.type("Chain of Old Tub", "120")
+  tab.reload()
+  expect tab.value("Chain of Old Tub") == "120"
+}
+
+test "a link that's cut short or breaks a bylaw is turned away" {
+  ending = each("", "_900.130", "_900.130.301", "_560.400.85", "_9223372036854775807.130.85")
+  tab = open_tab("/?plan=the-gut_320.310.20_780.310.20_550.400.190{ending}")
+  expect tab.is_visible("That link has no plan that can be moored.")
+  expect tab.texts(css("aside h2")) == ["Herring Sound"]
+}
