@@ -46,9 +46,6 @@ pub view Chart() {
       <path class="chain" d={chain_path(Spot.of(mooring.anchor()), @spots[raft], mooring.chain)}/>
     }
     <Swing/>
-
-    // A raft may be lying over its anchor, so dragging either one moves both.
-    for raft, mooring in planner.moorings key raft { <Anchor raft={raft} mooring={mooring}/> }
     for raft, district in planner.harbor.districts key raft {
       <Deck
         district={district}
@@ -57,6 +54,9 @@ pub view Chart() {
         on.pointerdown={grab(event, raft, :anchor)}
         on.pointermove={}
       />
+    }
+    for raft, mooring in planner.moorings key raft {
+      <Anchor raft={raft} mooring={mooring} spots={@spots}/>
     }
     <People spots={@spots}/>
     <PilotsMarks/>

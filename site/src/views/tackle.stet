@@ -43,12 +43,18 @@ fn nudge(event: KeyEvent, raft: Size) {
   planner.keep_draft()
 }
 
-pub view Anchor(raft: Size, mooring: Mooring) {
+// An anchor shows faintly through a raft that's lying over it, so that it can always be grabbed.
+pub view Anchor(raft: Size, mooring: Mooring, spots: [Spot]) {
   live district = planner.harbor.districts[raft]
+  live is_covered = spots.size.any_below(other => {
+    spots[other].distance_to(Spot.of(mooring.anchor()))
+      < F64(planner.harbor.districts[other].radius)
+  })
 
   <g
     class="anchor"
     class.chosen={raft == planner.selected}
+    class.covered={@is_covered}
     class.fixed={@district.is_fixed}
     transform="translate({mooring.x} {mooring.y})"
     tabindex="0"

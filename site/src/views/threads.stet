@@ -54,6 +54,7 @@ pub view Threads() {
         <Hours/>
         <Lanes/>
         <Meetings/>
+        <Deadlines/>
         for index, journey in planner.forecast.journeys key index {
           <Thread index={index} journey={journey}/>
         }
@@ -96,14 +97,15 @@ view Lanes() {
   }
 }
 
-// A meeting is a patch in each raft's lane, and a tie between the two.
+// A meeting is a patch in each raft's lane, and a tie between the two. A busy harbor has dozens, so
+// those of the selected raft stand out.
 view Meetings() {
   live meetings = planner.forecast.logbook.meetings()
 
   for i, meeting in @meetings key i {
     (left, right) = (x_of(meeting.from), x_of(meeting.until))
     (upper, lower) = meeting.pair
-    <g class="meeting">
+    <g class="meeting" class.elsewhere={not meeting.involves(planner.selected)}>
       <path d="M {(left + right) / 2} {@layout.lane_top(upper + 1) - 3} V {@layout.lane_top(lower) + 3}"/>
       for raft in [upper, lower] {
         <rect
@@ -115,6 +117,16 @@ view Meetings() {
         />
       }
     </g>
+  }
+}
+
+view Deadlines() {
+  live errands = planner.harbor.residents.flat_map(resident => resident.errands)
+
+  for i, errand in Set.of(@errands).keys() key i {
+    for day in Day.all {
+      <Flag x={x_of(day.at(errand.due_hour))} y={@layout.lane_top(errand.raft)}/>
+    }
   }
 }
 
@@ -148,6 +160,8 @@ view Thread(index: Size, journey: Journey) {
   </g>
 }
 
+view Flag(x: Int, y: Int) { <path class="due" d="M {x} {y} h 5 l -5 7 l -5 -7 z"/> }
+
 view Cross(x: Int, y: Int) {
   <path class="missed" d="M {x - 4} {y - 4} l 8 8 m 0 -8 l -8 8"/>
 }
@@ -163,6 +177,7 @@ view Legend() {
     </Key>
     <Key label="Aboard"><path class="line" d="M 0 10 H 20"/></Key>
     <Key label="Busy there"><path class="stay" d="M 2 10 H 18"/></Key>
+    <Key label="Due by"><Flag x={10} y={7}/></Key>
     <Key label="Late"><circle class="late" cx="10" cy="10" r="4"/></Key>
     <Key label="Never came"><Cross x={10} y={10}/></Key>
     <Key label="Stranded overnight"><Moon x={10} y={10}/></Key>

@@ -26,6 +26,19 @@ test "each meeting is marked in both rafts' lanes" {
   expect tab.attribute(css(".meeting rect[x='248'][y='{each(66, 144)}']"), "width") == "26"
 }
 
+test "the selected raft's meetings stand out" {
+  tab = open_tab("/")
+  expect tab.count(css(".elsewhere")) == 4
+  tab.click(css("li button", text: "Sprat School"))
+  expect tab.count(css(".elsewhere")) == 8
+}
+
+test "each lane is flagged where people are due" {
+  tab = open_tab("/")
+  expect tab.count(css("#threads .due")) == 6
+  expect tab.count(css(".due[d^='M {each("242 63", "242 102", "266 141", "842 141")} ']")) == 1
+}
+
 test "errands that are missed are crossed out" {
   tab = open_tab("/")
   expect tab.count(css(".thread .missed")) == 0
