@@ -1,4 +1,4 @@
-import test_tabs { css, open_tab }
+import test_tabs { css, open_tab, role }
 
 with test_tabs
 
@@ -6,4 +6,13 @@ test "the page opens on the first harbor, with a chain to each raft" {
   tab = open_tab("/")
   expect tab.texts(css(".raft")) == ["Kipper Row", "Tally House", "Sprat School", "Rope Works"]
   expect tab.count(css(".chain")) == 4
+}
+
+test "the largest harbor fits a phone and a tablet" {
+  tab = open_tab("/")
+  tab.click(role(:tab, "Grand Roads"))
+  for width in [360, 768, 920] {
+    tab.resize(width, 800)
+    expect not tab.overflows_horizontally(css("html"))
+  }
 }

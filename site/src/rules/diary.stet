@@ -49,7 +49,7 @@ fn arriving(trip: Trip, tick: Size) -> List<Entry> {
   }
 
   [
-    Entry { tick, text: "At {errand.purpose.name}{how_late}.", is_trouble },
-    Entry { tick: tick + errand.hours * ticks_per_hour, text: "Done with {errand.purpose.name}." },
+    Entry { tick, text: "At {errand.purpose.place}{how_late}.", is_trouble },
+    Entry { tick: tick + errand.hours * ticks_per_hour, text: "Done with {errand.purpose.place}." },
   ]
 }

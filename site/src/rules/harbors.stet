@@ -17,7 +17,9 @@ fn herring_sound() -> Harbor {
   Harbor {
     id: "herring-sound",
     name: "Herring Sound",
-    brief: "Everyone lives on Kipper Row, and the morning tide gets them all where they're going. But Ada and Bram can't get back from the office. A longer chain sweeps a wider circle.",
+    brief: "Everyone lives on Kipper Row, and the morning tide gets them all where they're "
+      + "going. But Ada and Bram can't get back from the office. A longer chain sweeps a "
+      + "wider circle.",
     tide: Tide { first_bearing: 20 },
     districts: [
       district("Kipper Row", :cottages, 58, at(520, 310, 200)),
@@ -45,7 +47,9 @@ fn the_gut() -> Harbor {
   Harbor {
     id: "the-gut",
     name: "The Gut",
-    brief: "Limpet Terrace and the Cannery are moored for good, and will never meet. But people will ride any raft that's going their way. The school carries them out, but it's gone again before their shift is over.",
+    brief: "Limpet Terrace and the Cannery are moored for good, and will never meet. But "
+      + "people will ride any raft that's going their way. The school carries them out, but "
+      + "it's gone again before their shift is over.",
     tide: Tide { first_bearing: 250 },
     districts: [
       fixed("Limpet Terrace", :terraces, 58, at(320, 310, 20)),
@@ -75,7 +79,9 @@ fn eelgrass_bay() -> Harbor {
   Harbor {
     id: "eelgrass-bay",
     name: "Eelgrass Bay",
-    brief: "The tide turns the other way here, and no anchor may touch the eelgrass. The customs officers want to reach the market by seven in the evening, on their way home.",
+    brief: "The tide turns the other way here, and no anchor may touch the eelgrass. The "
+      + "customs officers want to reach the market by seven in the evening, on their way "
+      + "home.",
     tide: Tide { first_bearing: 340, is_clockwise: false },
     districts: [
       district("Cockle Close", :cottages, 58, at(720, 170, 140)),
@@ -112,7 +118,8 @@ fn two_parishes() -> Harbor {
   Harbor {
     id: "two-parishes",
     name: "Two Parishes",
-    brief: "Two parishes share one school and one bank. A workplace can do the traveling just as well as a home can, so think about who should get the long chains.",
+    brief: "Two parishes share one school and one bank. A workplace can do the traveling just "
+      + "as well as a home can, so think about who should get the long chains.",
     tide: Tide { first_bearing: 100 },
     districts: [
       district("Upper Wrack", :terraces, 56, at(330, 170, 170)),
@@ -147,12 +154,13 @@ fn grand_roads() -> Harbor {
   lessons = errand(:school, academy, due: 10, hours: 5)
   stall = errand(:work, market, due: 11, hours: 6)
   shopping = errand(:market, market, due: 20, hours: 1)
-  supper = errand(:supper, tavern, due: 21, hours: 1)
+  pint = errand(:tavern, tavern, due: 21, hours: 1)
 
   Harbor {
     id: "grand-roads",
     name: "Grand Roads",
-    brief: "Here is the whole drifting city: eight rafts, twelve people, and some who won't go home until they've had supper at the Bilge Rat.",
+    brief: "Here is the whole drifting city: eight rafts, twelve people, and some who won't go "
+      + "home until they've looked in at the Bilge Rat.",
     tide: Tide { first_bearing: 270 },
     districts: [
       district("Gull Crescent", :terraces, 56, at(270, 400, 180)),
@@ -165,17 +173,17 @@ fn grand_roads() -> Harbor {
       district("Cormorant", :ferry, 40, at(110, 510, 40)),
     ],
     residents: [
-      person("Bea", "admiral", crescent, [desk, supper]),
+      person("Bea", "admiral", crescent, [desk, pint]),
       person("Cato", "chartmaker", crescent, [desk]),
       person("Dara", "molder", crescent, [shift]),
       person("Emil", "salter", crescent, [stall]),
       person("Faye", "pupil", crescent, [lessons]),
       person("Gil", "pupil", crescent, [lessons]),
-      person("Hugo", "chainsmith", mews, [shift, supper]),
+      person("Hugo", "chainsmith", mews, [shift, pint]),
       person("Ines", "anchorsmith", mews, [shift]),
       person("Jory", "signaler", mews, [desk, shopping]),
       person("Kaia", "pupil", mews, [lessons]),
-      person("Lars", "pensioner", mews, [shopping, supper]),
+      person("Lars", "pensioner", mews, [shopping, pint]),
       person("Mina", "grocer", mews, [stall]),
     ],
     pilots_plan: [

@@ -69,8 +69,8 @@ table rank(verdict: Verdict) -> Int {
 pub fn told(harbor: Harbor, verdict: Verdict) -> Text {
   match verdict {
     :stranded(raft) => "slept aboard {harbor.districts[raft].name}"
-    :missed(purpose) => "never got to {purpose.name}"
-    :late(purpose, ticks) => "got to {purpose.name} {duration_text(ticks)} late"
+    :missed(purpose) => "never got to {purpose.place}"
+    :late(purpose, ticks) => "got to {purpose.place} {duration_text(ticks)} late"
     :home_late(tick) => "didn't get home until {time_text(tick)}"
     :good(tick) => "came home at {time_text(tick)}"
   }

@@ -7,7 +7,12 @@ pub const bedtime_hour = 24
 // Nobody sets out on an errand for which they'd be more than this many hours late.
 pub const hours_of_grace = 4
 
-pub type Purpose = work | school | market | supper
+pub table Purpose | place: Str {
+  work            | "work"
+  school          | "school"
+  market          | "the market"
+  tavern          | "the tavern"
+}
 
 // A resident is due on `raft` by `due_hour`, and stays there for `hours` from when they arrive.
 // Even at its latest, an errand is over when the day ends, at four in the morning.

@@ -1,3 +1,10 @@
 .both-days { margin: 10px 0 6px }
-button { display: grid; grid-template-columns: 3rem 1fr; align-items: start; width: 100%; padding: 3px 4px; text-align: left }
+button {
+  display: grid;
+  grid-template-columns: 3rem 1fr;
+  align-items: start;
+  width: 100%;
+  padding: 3px 4px;
+  text-align: left;
+}
 .trouble { color: var(--bad) }

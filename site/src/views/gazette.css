@@ -1,4 +1,9 @@
-.gazette { display: grid; grid-template-columns: minmax(0, 1fr); gap: 18px; padding: 18px clamp(14px, 3vw, 40px) 28px }
+.gazette {
+  display: grid;
+  grid-template-columns: minmax(0, 1fr);
+  gap: 18px;
+  padding: 18px clamp(14px, 3vw, 40px) 28px;
+}
 
 .masthead {
   padding-bottom: 8px;
@@ -11,5 +16,14 @@
 
 h2 { font-size: clamp(1.5rem, 3.4vw, 2.5rem); text-align: center }
 
-.news p { display: grid; grid-template-columns: auto 1fr; align-items: center; gap: 10px; margin-top: 6px; color: var(--good); font: 1.15rem/1.35 var(--font-heading) }
+.news p {
+  display: grid;
+  grid-template-columns: auto 1fr;
+  align-items: center;
+  gap: 10px;
+  margin-top: 6px;
+  color: var(--good);
+  font: 1.15rem/1.35 var(--font-heading);
+}
+.muted { margin-left: 4px; vertical-align: middle }
 .news .bad { color: var(--bad) }

@@ -32,8 +32,23 @@ li {
   border-radius: 8px;
 }
 .chosen { background: #ffd16666 }
-li button { display: flex; align-items: center; justify-content: start; gap: 8px; background: none; font-weight: 600; white-space: nowrap }
+li button {
+  display: flex;
+  align-items: center;
+  justify-content: start;
+  gap: 8px;
+  background: none;
+  font-weight: 600;
+  white-space: nowrap;
+}
 li button svg { flex: none; width: 32px; height: 24px }
 li input { width: 100% }
 .length { text-align: right; font-variant-numeric: tabular-nums; white-space: nowrap }
-.fixed, .aboard { display: flex; align-items: center; gap: 3px; color: var(--faded-ink); font-size: 0.8rem; line-height: 1 }
+.fixed, .aboard {
+  display: flex;
+  align-items: center;
+  gap: 3px;
+  color: var(--faded-ink);
+  font-size: 0.8rem;
+  line-height: 1;
+}

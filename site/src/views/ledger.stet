@@ -26,7 +26,10 @@ pub view Ledger() {
         <RaftRow raft={raft} district={district} aboard={@aboard[raft]}/>
       }
     </ul>
-    <p class="tip">"Drag an anchor to move it, or the gold circle to let out chain."</p>
+    <p class="tip">
+      "Drag an anchor to move it, or the gold circle to let out chain. On a good day, a resident is "
+      "on time everywhere and home by midnight."
+    </p>
     <div class="row"><NextStep/><ShareButton/></div>
     <Par/>
   </aside>
@@ -53,7 +56,7 @@ view RaftRow(raft: Size, district: District, aboard: Int) {
       {district.name}
     </button>
     if district.is_fixed {
-      <span class="fixed"><Icon name={icons.lock}/>"Moored for good"</span>
+      <span class="fixed"><Icon name={icons.lock}/>"Fixed"</span>
     } else {
       <input
         type="range"

@@ -19,12 +19,31 @@ h2 { margin-right: auto; padding-right: 12px; font-size: 1.2rem }
 
 .thread { transition: opacity 0.2s }
 .faint { opacity: 0.14 }
-.line, .stay, .missed { fill: none; stroke: currentColor; stroke-linecap: round; stroke-linejoin: round }
+.line, .stay, .missed {
+  fill: none;
+  stroke: currentColor;
+  stroke-linecap: round;
+  stroke-linejoin: round;
+}
 .line { stroke-width: 1.3 }
 .stay { stroke-width: 3.6 }
 .missed { stroke-width: 2 }
 .late { fill: var(--sheet); stroke: currentColor; stroke-width: 2 }
 .moon { fill: currentColor; stroke: var(--sheet); stroke-width: 1.2 }
 
-ul { display: flex; flex-wrap: wrap; justify-content: end; gap: 2px 18px; margin: 6px 0 0; padding: 0 }
-li { display: flex; align-items: center; gap: 5px; margin: 0; color: var(--faded-ink); font-size: 0.8rem }
+ul {
+  display: flex;
+  flex-wrap: wrap;
+  justify-content: end;
+  gap: 2px 18px;
+  margin: 6px 0 0;
+  padding: 0;
+}
+li {
+  display: flex;
+  align-items: center;
+  gap: 5px;
+  margin: 0;
+  color: var(--faded-ink);
+  font-size: 0.8rem;
+}

@@ -16,7 +16,8 @@ pub fn walker_spot(places: [Size], rafts: [Raft], spots: [Spot], angle: F64, tim
   tick = time.floor().to_int_clamped(0, places.size - 2)
   (here, next) = (places[tick], places[tick + 1])
   if here != next {
-    return edge(rafts, spots, here, next).toward(edge(rafts, spots, next, here), time - F64(tick))
+    return edge(rafts, spots, here, next, angle)
+      .toward(edge(rafts, spots, next, here, angle), time - F64(tick))
   }
 
   rim = F64(rafts[here].radius) - 4.0
@@ -28,15 +29,17 @@ pub fn walker_spot(places: [Size], rafts: [Raft], spots: [Spot], angle: F64, tim
     (from, to) = (places[crossing], places[crossing + 1])
     if from == to or (from != here and to != here) { continue }
     ticks_away = (time - (F64(crossing) + 0.5)).abs() - 0.5
-    gangway = edge(rafts, spots, here, if from == here { to } else { from })
+    gangway = edge(rafts, spots, here, if from == here { to } else { from }, angle)
     spot = spot.toward(gangway, 1.0 - ticks_away / F64(ticks_to_reach_the_edge))
   }
 
   spot
 }
 
-// The place on one raft's deck that's nearest to another raft.
-fn edge(rafts: [Raft], spots: [Spot], raft: Size, facing: Size) -> Spot {
+// The place on one raft's deck that's nearest to another raft. People who cross together are set a
+// little apart, by their angles, so that they show as a huddle.
+fn edge(rafts: [Raft], spots: [Spot], raft: Size, facing: Size, angle: F64) -> Spot {
   span = max(1.0, spots[raft].distance_to(spots[facing]))
-  spots[raft].toward(spots[facing], (F64(rafts[raft].radius) - 9.0) / span)
+  nearest = spots[raft].toward(spots[facing], (F64(rafts[raft].radius) - 9.0) / span)
+  Spot { x: nearest.x + 8.0 * (5.0 * angle).cos(), y: nearest.y + 8.0 * (5.0 * angle).sin() }
 }

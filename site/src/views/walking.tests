@@ -9,5 +9,5 @@ test "a resident walks to the edge, steps over, and walks to their place on the 
   })
 
   expect path
-    == ["100.0 54.0", "120.5 77.0", "141.0 100.0", "150.0 100.0", "159.0 100.0", "200.0 54.0"]
+    == ["100.0 54.0", "120.5 73.0", "141.0 92.0", "150.0 92.0", "159.0 92.0", "200.0 54.0"]
 }
