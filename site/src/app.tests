@@ -16,3 +16,8 @@ test "the largest harbor fits a phone and a tablet" {
     expect not tab.overflows_horizontally(css("html"))
   }
 }
+
+test "clicking, typing and reloading at random never breaks the page" {
+  set_time_limit(120s)
+  open_tab("/").run_random_steps(80)
+}

@@ -14,6 +14,9 @@ pub const longest_chain = 300
 // Pushing two rafts apart can push one into a third, so each tick settles them several times.
 const settling_passes = 6
 
+// In a crush, one deck can ride up on another by this many meters before the two jam.
+const most_overlap = 5
+
 pub type Chain = Int where shortest_chain <= it <= longest_chain
 pub type Radius = Int where 30 <= it <= 60
 
@@ -64,7 +67,31 @@ fn next_frame(rafts: [Raft], frame: [Point], current: Point) -> Frame {
     next = restrain(rafts, parted)
   }
 
-  next
+  restrain(rafts, without_jams(rafts, frame, next))
+}
+
+// Taut chains can leave two rafts no room to pass. They then stay where they were until the tide
+// turns and frees them, and so does any raft that runs into them.
+fn without_jams(rafts: [Raft], before: [Point], take after: Frame) -> Frame {
+  for _ in 0..rafts.size {
+    jammed = jammed_rafts(rafts, after)
+    if jammed.is_empty() { break }
+    for raft in jammed { after[raft] = before[raft] }
+  }
+
+  after
+}
+
+fn jammed_rafts(rafts: [Raft], frame: [Point]) -> List<Int> {
+  var jammed = List<Int>()
+  for b in 0..rafts.size {
+    for a in 0..b {
+      least = (rafts[a].radius + rafts[b].radius - most_overlap) * centimeters_per_meter
+      if frame[a].is_within(least, frame[b]) { jammed.extend([a, b]) }
+    }
+  }
+
+  jammed
 }
 
 // The chains have the last word, whatever the current, the shore and the other rafts have done.

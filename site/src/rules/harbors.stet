@@ -35,7 +35,7 @@ fn herring_sound() -> Harbor {
       person("Edda", "ropemaker", row, [shift]),
       person("Finn", "splicer", row, [shift]),
     ],
-    pilots_plan: [at(520, 310, 250), at(750, 290, 100), at(580, 130, 50), at(760, 470, 20)],
+    pilots_plan: [at(520, 310, 270), at(750, 290, 100), at(580, 130, 50), at(760, 470, 20)],
   }
 }
 

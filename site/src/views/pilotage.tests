@@ -22,7 +22,7 @@ test "following the pilot's marks solves a harbor" {
 test "the pilot runs out of advice, and keeps it to its own harbor" {
   tab = open_tab("/")
   tab.click("Ask the pilot")
-  expect tab.texts(css(".mark")) == ["Kipper Row, 250 m"] and tab.is_disabled("Ask the pilot")
+  expect tab.texts(css(".mark")) == ["Kipper Row, 270 m"] and tab.is_disabled("Ask the pilot")
   tab.click(role(:tab, "Eelgrass Bay"))
   expect tab.count(css(".mark")) == 0
 }
@@ -30,13 +30,13 @@ test "the pilot runs out of advice, and keeps it to its own harbor" {
 test "the best plan is the one that solved the harbor with the least chain" {
   tab = open_tab("/")
   expect tab.count(css(".par")) == 0
-  tab.type("Chain of Kipper Row", "260")
-  expect tab.texts(css(".par")) == ["Your best, 430 m of chain, is more than the pilot's 420 m."]
-  tab.type("Chain of Kipper Row", "250")
-  expect tab.texts(css(".par")) == ["Your best, 420 m of chain, matches the pilot's 420 m."]
-  for chain in ["240", "280", "20"] { tab.type("Chain of Kipper Row", chain) }
+  tab.type("Chain of Kipper Row", "280")
+  expect tab.texts(css(".par")) == ["Your best, 450 m of chain, is more than the pilot's 440 m."]
+  tab.type("Chain of Kipper Row", "270")
+  expect tab.texts(css(".par")) == ["Your best, 440 m of chain, matches the pilot's 440 m."]
+  for chain in ["260", "290", "20"] { tab.type("Chain of Kipper Row", chain) }
 
-  expect tab.texts(css(".par")) == ["Your best, 410 m of chain, beats the pilot's 420 m."]
+  expect tab.texts(css(".par")) == ["Your best, 430 m of chain, beats the pilot's 440 m."]
 }
 
 test "a solved harbor leads on to the next" {
