@@ -89,3 +89,13 @@ test "a raft reaches each hour's mark at that hour" {
   tab.type("Time", "84")
   expect mark is not none and tab.attribute(css(".raft", text: "Kipper Row"), "transform") == mark
 }
+
+test "at noon, each resident's counter is on the raft where they work" {
+  tab = open_chart()
+  tab.type("Time", "96")
+  for (initial, workplace) in [("A", "Tally House"), ("D", "Sprat School"), ("F", "Rope Works")] {
+    counter = tab.bounding_box(css(".person", text: initial))
+    expect counter.overlaps(tab.bounding_box(css(".raft", text: workplace)))
+    expect not counter.overlaps(tab.bounding_box(css(".raft", text: "Kipper Row")))
+  }
+}

@@ -25,5 +25,5 @@ h2 { font-size: clamp(1.5rem, 3.4vw, 2.5rem); text-align: center }
   color: var(--good);
   font: 1.15rem/1.35 var(--font-heading);
 }
-.muted { margin-left: 4px; vertical-align: middle }
+.muted { margin-left: 4px }
 .news .bad { color: var(--bad) }

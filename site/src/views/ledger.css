@@ -1,4 +1,4 @@
-aside { display: flex; flex-direction: column; gap: 8px }
+aside { display: flex; flex-direction: column; gap: 10px }
 header { display: flex; align-items: center }
 h2 { flex: 1; font-size: 1.45rem; line-height: 1.1 }
 .tip { color: var(--faded-ink); font-size: 0.85rem }

@@ -14,7 +14,7 @@ h2 { margin-right: auto; padding-right: 12px; font-size: 1.2rem }
 
 .meeting rect { fill: #f2c14e55 }
 .meeting path { stroke: #dca92e; stroke-dasharray: 2 2 }
-.elsewhere { opacity: 0.4 }
+.elsewhere { opacity: 0.5 }
 .due { fill: var(--ink) }
 
 .thread { transition: opacity 0.2s }
