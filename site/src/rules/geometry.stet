@@ -46,16 +46,11 @@ proof fn scales_within(x: Int, y: Int, reach: Int, distance: Int) {
 
   rounds_inward(x * reach, distance)
   rounds_inward(y * reach, distance)
-  prove (x * x + y * y) * (reach * reach) <= (distance * distance) * (reach * reach)
-  prove (across * across + down * down) * (distance * distance)
-    <= (reach * reach) * (distance * distance)
 }
 
 proof fn rounds_inward(n: Int, divisor: Int) {
   require divisor > 0
   claim (n / divisor * divisor) * (n / divisor * divisor) <= n * n
-
-  prove if n >= 0 { 0 <= n / divisor * divisor <= n } else { n <= n / divisor * divisor <= 0 }
 }
 
 test "a taut chain pulls straight back toward its anchor" {

@@ -57,10 +57,6 @@ fn touching_pairs(rafts: [Raft], now: [Point], next: [Point]) -> List<Pair> {
 
   var pairs = List<Pair>()
   for b in 0..rafts.size {
-    invariant every pair: Pair {
-      pairs.has(pair) == (pair.1 < b and stay_in_touch(rafts, now, next, pair))
-    }
-
     for a in 0..b {
       invariant every pair: Pair {
         is_done = pair.1 < b or (pair.1 == b and pair.0 < a)

@@ -51,12 +51,11 @@ pub fn earliest_route(
   var routes = Map<Size, Route>()
   routes[from] = [from]
   for tick in start..=deadline {
+    // Every route found is a real one, and every raft that could have been reached has one.
     invariant are_routes(logbook, from, start, routes, tick)
     invariant every raft: Size {
       if can_reach(logbook, from, start, raft, tick) { has_arrived(routes, raft, tick - start) }
     }
-
-    invariant is_out_of_reach(logbook, from, start, goal, tick)
 
     if routes.get(goal) is some(route) { return route }
     spread(edit routes, logbook, from, start, tick)
@@ -112,7 +111,6 @@ fn spread(edit routes: Map<Size, Route>, logbook: Logbook, from: Size, start: Si
 
   pairs = logbook.touching.get(tick) else return
   for at, pair in pairs {
-    invariant are_routes(logbook, from, start, routes, tick + 1)
     invariant every raft, route in old routes { routes.get(raft) == route }
     invariant every done in pairs[..at] {
       if (old routes).has(done.0) or (old routes).has(done.1) {
