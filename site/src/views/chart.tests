@@ -99,3 +99,13 @@ test "at noon, each resident's counter is on the raft where they work" {
     expect not counter.overlaps(tab.bounding_box(css(".raft", text: "Kipper Row")))
   }
 }
+
+test "each chain runs from its anchor to its own raft" {
+  tab = open_tab("/")
+  tab.type("Time", "100")
+  for (name, anchor) in [("Kipper Row", "520.0 310.0"), ("Tally House", "750.0 290.0")] {
+    placing = tab.attribute(css(".raft", text: name), "transform") else "nowhere"
+    middle = placing.replace("translate(", "").replace(")", "")
+    expect tab.count(css(".chain[d^='M {anchor}'][d$=' {middle}']")) == 1
+  }
+}

@@ -72,4 +72,5 @@ test "dragging along the threads sets the time" {
   tab.pointer_up()
   tab.point_at(css("#threads"), 900.0, 50.0)
   expect tab.texts(css(".clock")) == ["Tuesday 00:00"]
+  expect tab.attribute(css(".now"), "d") == "M 602.0 20 V 180"
 }
