@@ -38,7 +38,7 @@ dialog { width: 44rem; max-width: calc(100vw - 24px) }
 /* The chart gives up some width in a low window, so that the threads below it stay in sight. */
 .desk {
   display: grid;
-  grid-template-columns: minmax(0, max(760px, (100dvh - 400px) * 1.7)) minmax(330px, 1fr);
+  grid-template-columns: minmax(0, max(760px, (100dvh - 400px) * 1.7)) minmax(400px, 1fr);
   gap: 12px 20px;
   align-items: start;
 }
