@@ -1,23 +1,11 @@
-// These tests take the real harbors with plans near the pilot's, where rafts meet often, and check
-// them against a plain model. The model uses only the frames, and none of the logbook's or the
-// router's code.
-import random
+// These tests take the real harbors, with plans of every kind, and check them against a plain
+// model. The model uses only the frames, and none of the logbook's or the router's code.
+import ./clock { Day }
 import ./harbors { harbors }
-import ./plan { anchored_near }
+import ./plan { starting_plan }
 import ./resident { Resident }
-import ./verdict { good_days }
-
-fn shaken_plan(harbor: Harbor, seed: u64) -> List<Mooring> {
-  var rng = random.new(seed), moorings = copy harbor.pilots_plan
-  for raft, district in harbor.districts {
-    if district.is_fixed { continue }
-    (x, y) = (moorings[raft].x + rng.below(81) - 40, moorings[raft].y + rng.below(81) - 40)
-    moorings[raft] = anchored_near(harbor, moorings, raft, x, y)
-    moorings[raft].chain = (moorings[raft].chain + rng.below(81) - 40).clamp(20, 300)
-  }
-
-  moorings
-}
+import ./sample_plans { Spread, sample_plan }
+import ./verdict { Verdict, good_days }
 
 // The open water between two decks, in centimeters.
 fn gap(outcome: Outcome, tick: Int, a: Int, b: Int) -> F64 {
@@ -39,41 +27,85 @@ fn first_arrival(outcome: Outcome, from: Int, start: Int, goal: Int, deadline: I
   if could_be_on[goal] and start <= deadline { deadline } else { none }
 }
 
-// Returns the arrival of each of the resident's trips, and how many of their days were good.
-fn live_through(outcome: Outcome, resident: Resident) -> (List<Int?>, Int) {
-  var arrivals = List<Int?>(), good = 0, here = resident.home
+// Returns the arrival of each of the resident's trips, and how each of their days went.
+fn live_through(outcome: Outcome, resident: Resident) -> (List<Int?>, List<Verdict>) {
+  var arrivals = List<Int?>(), verdicts = List<Verdict>(), here = resident.home
   for midnight in [-48, 240] {
-    var now = midnight + 6 * 12, is_good = true
-    errands = resident.errands.map(it => (it.raft, Int(it.due_hour), Int(it.hours)))
-    for (goal, due, hours) in errands + [(resident.home, 24, 0)] {
-      arrival = first_arrival(outcome, here, now, goal, midnight + (due + 4) * 12)
+    var now = midnight + 6 * 12, absences = List<Verdict>(), delays = List<Verdict>()
+    for errand in resident.errands {
+      due = midnight + errand.due_hour * 12
+      arrival = first_arrival(outcome, here, now, errand.raft, due + 4 * 12)
       arrivals.push(arrival)
-      is_good = is_good and (arrival else 9999) <= midnight + due * 12
-      if arrival is some(tick) { (here, now) = (goal, tick + hours * 12) }
+      if arrival is some(tick) {
+        (here, now) = (errand.raft, tick + errand.hours * 12)
+        if tick > due { delays.push(:late(errand.purpose, tick - due)) }
+      } else {
+        absences.push(:missed(errand.purpose))
+      }
     }
 
-    if is_good { good += 1 }
+    homecoming = first_arrival(outcome, here, now, resident.home, midnight + 28 * 12)
+    arrivals.push(homecoming)
+    if homecoming is some(tick) {
+      here = resident.home
+      evening: Verdict = if tick > midnight + 24 * 12 { :home_late(tick) } else { :good(tick) }
+      verdicts.push((absences + delays + [evening])[0])
+    } else {
+      verdicts.push(:stranded(here))
+    }
   }
 
-  (arrivals, good)
+  (arrivals, verdicts)
 }
 
-test "every arrival and every good day is as the model has it" {
-  harbor = harbors[each(0..harbors.size)]
-  outcome = Outcome.of(harbor, shaken_plan(harbor, u64(each(0..12))))
-  for index, journey in outcome.journeys {
-    (arrivals, good) = live_through(outcome, harbor.residents[index])
+fn check_against_model(harbor: Harbor, outcome: Outcome) {
+  for index, resident in harbor.residents {
+    journey = outcome.journeys[index]
+    (arrivals, verdicts) = live_through(outcome, resident)
     expect journey.trips.map(trip => trip.arrival.map(tick => Int(tick))) == arrivals
-    expect good_days([journey]) == good
+    expect Day.all.map(day => Verdict.of(journey, day)) == verdicts
+    expect good_days([journey]) == verdicts.count(it => it is :good(_))
   }
 }
 
-test "even in a crush, decks overlap by less than five meters" {
-  harbor = harbors[each(0..harbors.size)]
-  outcome = Outcome.of(harbor, shaken_plan(harbor, u64(each(0..12))))
+fn check_clearances(outcome: Outcome) {
   for tick in 0..=last_tick {
-    for b in 0..outcome.rafts.size {
+    for b, raft in outcome.rafts {
+      (middle, radius) = (outcome.frames[tick][b], 100 * raft.radius)
+      expect radius <= middle.x <= 1100_00 - radius and radius <= middle.y <= 620_00 - radius
       for a in 0..b { expect gap(outcome, tick, a, b) > -500.0 }
     }
   }
+}
+
+test "every arrival and every verdict is as the model has it" {
+  harbor = harbors[each(0..harbors.size)]
+  moorings = sample_plan(harbor, Spread.all[each(0..Spread.all.size)], u64(each(0..12)))
+  check_against_model(harbor, Outcome.of(harbor, moorings))
+}
+
+test "even in a crush, decks stay off the shore and overlap by less than five meters" {
+  harbor = harbors[each(0..harbors.size)]
+  moorings = sample_plan(harbor, Spread.all[each(0..Spread.all.size)], u64(each(0..12)))
+  check_clearances(Outcome.of(harbor, moorings))
+}
+
+test "the starting plans and the pilot's agree with the model, and keep their decks clear" {
+  harbor = harbors[each(0..harbors.size)]
+  for moorings in [starting_plan(harbor), harbor.pilots_plan] {
+    outcome = Outcome.of(harbor, moorings)
+    check_against_model(harbor, outcome)
+    check_clearances(outcome)
+  }
+}
+
+test "any plan agrees with the model, and keeps its decks clear" (
+  choice: u8,
+  spread: Spread,
+  seed: u64,
+) {
+  harbor = harbors[choice % harbors.size]
+  outcome = Outcome.of(harbor, sample_plan(harbor, spread, seed))
+  check_against_model(harbor, outcome)
+  check_clearances(outcome)
 }
