@@ -13,10 +13,18 @@ pub table Day | label: Str | start: Size {
   tuesday     | "Tuesday"  | ticks_per_day
 }
 
-pub fn Day.end(self) -> Int { @start + ticks_per_day }
+pub fn Day.end(self) -> Int {
+  claim result == @at(28)
+
+  @start + ticks_per_day
+}
 
 // The tick at which this day's clocks strike `hour`, where midnight is 24.
-pub fn Day.at(self, hour: Int) -> Int { @start + (hour - first_hour) * ticks_per_hour }
+pub fn Day.at(self, hour: Int) -> Int {
+  claim result == 12 * ((if self == :monday { hour } else { 24 + hour }) - 4)
+
+  @start + (hour - first_hour) * ticks_per_hour
+}
 
 // The hours since midnight, with their fraction, for things that change smoothly.
 pub fn hour_of(time: F64) -> F64 {

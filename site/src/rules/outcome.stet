@@ -26,6 +26,8 @@ pub fn Outcome.of(harbor: Harbor, plan: [Mooring]) -> Outcome {
     result.rafts[i].mooring == plan[i] and result.rafts[i].radius == harbor.districts[i].radius
   }
 
+  claim every i in 0..harbor.residents.size { result.journeys[i].belongs_to(harbor.residents[i]) }
+
   rafts =
     List.filled_by(plan.size, i => Raft { mooring: plan[i], radius: harbor.districts[i].radius })
   frames = drift(rafts, harbor.tide)
