@@ -131,8 +131,12 @@ pub proof fn nobody_leaves_early(journey: Journey, resident: Resident, index: Si
 
   spec trip = journey.trips[index]
   claim if trip.errand is some(errand) and trip.arrival is some(arrival) {
-    every tick in arrival..=arrival + errand.hours * 12 { journey.places.get(tick) == errand.raft }
+    puts_in_the_hours(journey.places, errand, arrival)
   }
+}
+
+pub spec fn puts_in_the_hours(places: [Size], errand: Errand, arrival: Int) -> Bool {
+  every tick in arrival..=arrival + errand.hours * 12 { places.get(tick) == errand.raft }
 }
 
 fn Journey.spend_day(edit self, day: Day, resident: Resident, logbook: Logbook) {

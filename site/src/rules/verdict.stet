@@ -1,7 +1,9 @@
 // How a resident's day went.
 import ./clock { Day }
-import ./journey { Journey, Trip }
-import ./resident { Purpose, bedtime_hour, waking_hour }
+import ./journey { Journey, Trip, first_trip, nobody_leaves_early, puts_in_the_hours, stays_put }
+import ./resident { Errand, Purpose, Resident, bedtime_hour, waking_hour }
+
+part proofs/verdict
 
 // These go from worst to best, and a day gets the worst that applies.
 pub type Verdict =
@@ -17,8 +19,44 @@ pub fn lateness(trip: Trip) -> Int {
   max(0, arrival - trip.day.at(trip.errand?.due_hour else bedtime_hour))
 }
 
+// The verdict is true of this resident's day. No two cases can both be, so each is given exactly
+// when it's deserved.
+pub spec fn Verdict.is_fair(self, journey: Journey, resident: Resident, day: Day) -> Bool {
+  (errands, first) = (resident.errands, first_trip(resident, day))
+  bed = journey.places[day.end()]
+  homecoming = journey.trips[first + errands.size].arrival
+  made_all = every i in 0..errands.size { journey.trips[first + i].arrival is not none }
+  kept_time = every i in 0..errands.size {
+    journey.trips[first + i].arrival is some(tick) and tick <= day.at(errands[i].due_hour)
+  }
+
+  (self is :stranded(_)) == (bed != resident.home) and match self {
+    :stranded(raft) => raft == bed
+    :missed(purpose) => any i in 0..errands.size {
+      errands[i].purpose == purpose and journey.trips[first + i].arrival is none
+    }
+    :late(purpose, ticks) => made_all and ticks > 0 and any i in 0..errands.size {
+      errands[i].purpose == purpose
+        and journey.trips[first + i].arrival is some(tick)
+        and tick == day.at(errands[i].due_hour) + ticks
+    }
+    :home_late(tick) => kept_time and homecoming == tick and tick > day.at(24)
+    :good(tick) => kept_time and homecoming == tick and tick <= day.at(24)
+  }
+}
+
 pub fn Verdict.of(journey: Journey, day: Day) -> Verdict {
+  claim every resident: Resident {
+    if journey.belongs_to(resident) { result.is_fair(journey, resident, day) }
+  }
+
   trips = journey.trips.filter(trip => trip.day == day)
+  prove every resident: Resident {
+    if journey.belongs_to(resident) { are_days_trips(trips, journey, resident, day) }
+  } by {
+    filtering_finds_the_day(journey, resident, day)
+  }
+
   homecoming = trips.last()?.arrival else return :stranded(journey.places[day.end()])
   for trip in trips {
     if trip.errand is some(errand) and trip.arrival is none { return :missed(errand.purpose) }
@@ -29,11 +67,36 @@ pub fn Verdict.of(journey: Journey, day: Day) -> Verdict {
   :late(errand.purpose, lateness(slow_trip))
 }
 
+// The harm, told by the resident's thread alone: on a good day they're at each errand by its hour
+// and for all of its hours, and at home from midnight on.
+pub proof fn a_good_day_was_good(journey: Journey, resident: Resident, day: Day) {
+  require journey.belongs_to(resident) and Verdict.of(journey, day) is :good(_)
+  claim every tick in day.at(24)..=day.end() { journey.places[tick] == resident.home }
+  claim every i in 0..resident.errands.size { attends(journey.places, resident.errands[i], day) }
+
+  prove Verdict.of(journey, day).is_fair(journey, resident, day)
+
+  the_night_is_spent_in_one_place(journey, resident, day)
+  prove every i in 0..resident.errands.size {
+    attends(journey.places, resident.errands[i], day)
+  } by {
+    nobody_leaves_early(journey, resident, first_trip(resident, day) + i)
+  }
+}
+
+pub spec fn attends(places: [Size], errand: Errand, day: Day) -> Bool {
+  any arrival in day.at(6)..=day.at(errand.due_hour) { puts_in_the_hours(places, errand, arrival) }
+}
+
 pub fn good_days(journeys: [Journey]) -> Int {
   journeys.sum(journey => Int(Day.all.count(day => Verdict.of(journey, day) is :good(_))))
 }
 
 pub fn are_all_content(journeys: [Journey]) -> Bool {
+  claim result == every journey in journeys {
+    Verdict.of(journey, :monday) is :good(_) and Verdict.of(journey, :tuesday) is :good(_)
+  }
+
   good_days(journeys) == Day.all.size * journeys.size
 }
 
