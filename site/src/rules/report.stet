@@ -1,32 +1,64 @@
-// The two days, in words.
+// The two days, in words. Residents are known by their places in the harbor's list.
 import ./clock { Day, duration_text, time_text }
 import ./harbor { Harbor }
 import ./journey { Journey }
 import ./resident { Resident }
 import ./verdict { Verdict, are_all_content }
 
-pub fn headline(harbor: Harbor, journeys: [Journey]) -> Text {
-  var sleepers = Set<Text>(), floors = Set<Size>(), has_absence = false
+// Those who slept away from home on either night, and the rafts that they slept on.
+data Sleepers { residents: Set<Size>, rafts: Set<Size> }
+
+fn Sleepers.of(journeys: [Journey]) -> Sleepers {
+  claim every index: Size {
+    result.residents.has(index)
+      == (index < journeys.size
+        and any day: Day { Verdict.of(journeys[index], day) is :stranded(_) })
+  }
+
+  claim every raft: Size {
+    result.rafts.has(raft) == any journey in journeys {
+      Verdict.of(journey, :monday) == :stranded(raft)
+        or Verdict.of(journey, :tuesday) == :stranded(raft)
+    }
+  }
+
+  var residents = Set<Size>(), rafts = Set<Size>()
   for index, journey in journeys {
     for day in Day.all {
-      match Verdict.of(journey, day) {
-        :stranded(raft) => {
-          sleepers.add(harbor.residents[index].name)
-          floors.add(raft)
-        }
-        :missed(_) => has_absence = true
-        else => {}
+      if Verdict.of(journey, day) is :stranded(raft) {
+        residents.add(index)
+        rafts.add(raft)
       }
     }
   }
 
-  if sleepers.size > 0 {
-    who = if sleepers.size > 3 { "{sleepers.size} residents" } else { listed(sleepers.keys()) }
-    return "{who} left sleeping {whereabouts(harbor, floors.keys())}"
+  Sleepers { residents, rafts }
+}
+
+pub fn headline(harbor: Harbor, journeys: [Journey]) -> Text {
+  spec out = Sleepers.of(journeys).residents
+  claim if 1 <= out.size <= 3 {
+    result.starts_with("{named(harbor, out.keys())} left sleeping ")
   }
 
-  if has_absence { return "Some never got where they were going" }
-  if are_all_content(journeys) {
+  claim if out.size > 3 { result.starts_with("{out.size} residents left sleeping ") }
+  claim if out.size == 0 { not result.contains("sleeping") }
+  claim (result == "Everyone on time, and home by midnight") == are_all_content(journeys)
+
+  Sleepers { residents, rafts } = Sleepers.of(journeys)
+  if residents.size > 0 {
+    who = if residents.size > 3 {
+      "{residents.size} residents"
+    } else {
+      named(harbor, residents.keys())
+    }
+
+    return "{who} left sleeping {whereabouts(harbor, rafts.keys())}"
+  }
+
+  if journeys.any(journey => Day.all.any(day => Verdict.of(journey, day) is :missed(_))) {
+    "Some never got where they were going"
+  } else if are_all_content(journeys) {
     "Everyone on time, and home by midnight"
   } else {
     "The city is running late"
@@ -39,22 +71,84 @@ fn whereabouts(harbor: Harbor, rafts: [Size]) -> Text {
   if district.kind == :office { "at the office" } else { "aboard {district.name}" }
 }
 
-// `sentence` names everyone whose day went the same way.
-pub data Notice { verdict: Verdict, key sentence: Text }
+// The news of all those whose day went the same way.
+pub data Notice { verdict: Verdict, residents: List<Size>, key sentence: Text }
 
 // Every resident is in one notice, and the worst news comes first.
 pub fn notices(harbor: Harbor, journeys: [Journey], day: Day) -> List<Notice> {
-  var groups = Map<Verdict, List<Text>>()
+  claim every journey in journeys {
+    any notice in result { notice.verdict == Verdict.of(journey, day) }
+  }
+
+  claim every notice in result {
+    are_all_with(notice.verdict, notice.residents, journeys, day)
+      and notice.sentence == "{named(harbor, notice.residents)} {told(harbor, notice.verdict)}."
+  }
+
+  claim every later in 0..result.size {
+    every earlier in 0..later {
+      (one, other) = (result[earlier].verdict, result[later].verdict)
+      one != other and rank(one) <= rank(other)
+    }
+  }
+
+  grouped(journeys, day)
+    .map((verdict, residents) => Notice {
+      verdict,
+      residents,
+      sentence: "{named(harbor, residents)} {told(harbor, verdict)}.",
+    })
+    .sorted_by(notice => rank(notice.verdict))
+}
+
+// `residents` isn't empty, and has just those whose day got this verdict, once each.
+pub spec fn are_all_with(
+  verdict: Verdict,
+  residents: [Size],
+  journeys: [Journey],
+  day: Day,
+) -> Bool {
+  residents.size > 0 and every index: Size {
+    is_one = index < journeys.size and Verdict.of(journeys[index], day) == verdict
+    residents.count_of(index) == if is_one { 1 } else { 0 }
+  }
+}
+
+fn grouped(journeys: [Journey], day: Day) -> Map<Verdict, List<Size>> {
+  claim every journey in journeys { result.has(Verdict.of(journey, day)) }
+  claim every verdict, residents in result { are_all_with(verdict, residents, journeys, day) }
+
+  var groups = Map<Verdict, List<Size>>()
   for index, journey in journeys {
-    groups.get_or_insert(Verdict.of(journey, day), []).push(harbor.residents[index].name)
+    invariant every done in 0..index { groups.has(Verdict.of(journeys[done], day)) }
+    invariant every verdict, residents in groups {
+      are_all_with(verdict, residents, journeys[..index], day)
+    }
+
+    groups.get_or_insert(Verdict.of(journey, day), []).push(index)
   }
 
   groups
-    .map((verdict, names) => Notice {
-      verdict,
-      sentence: "{listed(names)} {told(harbor, verdict)}.",
-    })
-    .sorted_by(notice => rank(notice.verdict))
+}
+
+// The harm, in a resident's terms: they're reported as sleeping out just if they aren't home when
+// the day ends, and then on the raft where they really are.
+pub proof fn no_sleeper_is_overlooked(
+  harbor: Harbor,
+  journeys: [Journey],
+  day: Day,
+  index: Size,
+  raft: Size,
+) {
+  require index < journeys.size and journeys.size == harbor.residents.size
+  require journeys[index].belongs_to(harbor.residents[index])
+
+  spec bed = journeys[index].places[day.end()]
+  claim if Verdict.of(journeys[index], day) returns _
+      and notices(harbor, journeys, day) returns news {
+    is_reported = any it in news { it.verdict == :stranded(raft) and it.residents.has(index) }
+    is_reported == (bed == raft and bed != harbor.residents[index].home)
+  }
 }
 
 table rank(verdict: Verdict) -> Int {
@@ -82,7 +176,10 @@ pub fn routine(harbor: Harbor, resident: Resident) -> Text {
     .join(", then ")
 }
 
-fn listed(names: [Text]) -> Text {
+fn named(harbor: Harbor, residents: [Size]) -> Text {
+  claim every index in residents { result.contains(harbor.residents[index].name) }
+
+  names = residents.map(index => harbor.residents[index].name)
   last = names.last() else return ""
   if names.size == 1 { last } else { "{names[..names.size - 1].join(", ")} and {last}" }
 }

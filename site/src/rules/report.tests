@@ -1,5 +1,7 @@
 import ./harbors { harbors }
 import ./logbook { Logbook, Pair }
+import ./outcome { Outcome }
+import ./sample_plans { Spread, sample_plan }
 
 const sound = harbors[0]
 
@@ -43,6 +45,40 @@ test "notices put the worst first" {
 test "people whose days went alike share a notice" {
   expect notices(sound, journeys_with([], [7, 19], []), :tuesday).map(it => it.sentence)
     == ["Ada, Bram, Edda and Finn never got to work.", "Cleo and Dov came home at 19:05."]
+}
+
+// Those of the harbor's residents whose names are in the text.
+fn mentioned(harbor: Harbor, text: Str) -> List<Text> {
+  words = text.replace(",", "")
+  harbor.residents.map(it => it.name).filter(name => words.split(' ').list().has(name))
+}
+
+test "whatever the plan, the words name each sleeper and the raft that they slept on" {
+  harbor = harbors[each(0..harbors.size)]
+  moorings = sample_plan(harbor, Spread.all[each(0..Spread.all.size)], u64(each(0..6)))
+  journeys = Outcome.of(harbor, moorings).journeys
+  var sleepers = Set<Text>()
+  for (day, dawn) in [(Day.monday, 288), (Day.tuesday, 576)] {
+    sentences = notices(harbor, journeys, day).map(it => it.sentence)
+    for raft, district in harbor.districts {
+      var guests = List<Text>()
+      for index, resident in harbor.residents {
+        if journeys[index].places[dawn] == raft and raft != resident.home {
+          guests.push(resident.name)
+        }
+      }
+
+      news = sentences.filter(it => it.ends_with(" slept aboard {district.name}."))
+      expect mentioned(harbor, news.join(" ")) == guests
+      for name in guests { sleepers.add(name) }
+    }
+  }
+
+  if sleepers.size > 3 {
+    expect headline(harbor, journeys).starts_with("{sleepers.size} residents left sleeping")
+  } else {
+    expect Set.of(mentioned(harbor, headline(harbor, journeys))) == sleepers
+  }
 }
 
 test "a routine lists the errands in order" {
