@@ -19,7 +19,7 @@ pub fn Meeting.involves(self, raft: Int) -> Bool { @pair.0 == raft or @pair.1 ==
 
 pub spec fn decks_touch(rafts: [Raft], frame: [Point], a: Int, b: Int) -> Bool {
   (across, down) = (frame[a].x - frame[b].x, frame[a].y - frame[b].y)
-  reach = 100 * (rafts[a].radius + rafts[b].radius + fenders)
+  reach = 100 * (rafts[a].radius + rafts[b].radius + 2)
   across * across + down * down <= reach * reach
 }
 
@@ -32,6 +32,7 @@ pub spec fn Logbook.joins(self, tick: Int, a: Size, b: Size) -> Bool {
 pub fn Logbook.record(rafts: [Raft], frames: [Frame]) -> Logbook {
   require frames.size > 0 and every frame in frames { frame.size == rafts.size }
   claim result.raft_count == rafts.size and result.touching.size == frames.size - 1
+  claim result.has_no_repeats()
   claim every tick in 0..result.touching.size {
     are_all_touching(result.touching[tick], rafts, frames[tick], frames[tick + 1])
   }
@@ -53,7 +54,7 @@ pub spec fn are_all_touching(pairs: [Pair], rafts: [Raft], now: [Point], next: [
 
 fn touching_pairs(rafts: [Raft], now: [Point], next: [Point]) -> List<Pair> {
   require now.size == rafts.size and next.size == rafts.size
-  claim are_all_touching(result, rafts, now, next)
+  claim are_all_touching(result, rafts, now, next) and are_distinct(result)
 
   var pairs = List<Pair>()
   for b in 0..rafts.size {
@@ -73,11 +74,40 @@ fn touching_pairs(rafts: [Raft], now: [Point], next: [Point]) -> List<Pair> {
   pairs
 }
 
+pub spec fn Logbook.records(self, tick: Int, pair: Pair) -> Bool {
+  0 <= tick < @touching.size and @touching[tick].has(pair)
+}
+
+// The pair touch all through the meeting, and neither just before it nor just after.
+pub spec fn Logbook.bears_out(self, meeting: Meeting) -> Bool {
+  meeting.from < meeting.until
+    and not @records(meeting.from - 1, meeting.pair)
+    and not @records(meeting.until, meeting.pair)
+    and every tick in meeting.from..meeting.until { @records(tick, meeting.pair) }
+}
+
 // Joins each pair's unbroken run of ticks into one meeting. They're in the order that they begin.
 pub fn Logbook.meetings(self) -> List<Meeting> {
+  claim every meeting in result { @bears_out(meeting) }
+  claim every tick in 0..@touching.size {
+    every pair in @touching[tick] { is_covered(result, tick, pair) }
+  }
+
+  claim every i in 1..result.size { result[i - 1].from <= result[i].from }
+  claim if @has_no_repeats() { are_distinct(result) }
+
   var meetings = List<Meeting>()
   for from, pairs in @touching {
-    for pair in pairs {
+    for at, pair in pairs {
+      invariant every meeting in meetings { @bears_out(meeting) and meeting.from <= from }
+      invariant every tick in 0..from {
+        every it in @touching[tick] { is_covered(meetings, tick, it) }
+      }
+
+      invariant every it in pairs[..at] { is_covered(meetings, from, it) }
+      invariant every meeting in meetings { meeting.from < from or pairs[..at].has(meeting.pair) }
+      invariant if @has_no_repeats() { are_distinct(meetings) }
+
       if from > 0 and @touching[from - 1].has(pair) { continue }
       var until = from + 1
       while until < @touching.size and @touching[until].has(pair) { until += 1 }
@@ -86,4 +116,20 @@ pub fn Logbook.meetings(self) -> List<Meeting> {
   }
 
   meetings
+}
+
+pub spec fn is_covered(meetings: [Meeting], tick: Int, pair: Pair) -> Bool {
+  any meeting in meetings {
+    meeting.pair == pair and meeting.from <= tick < meeting.until
+  }
+}
+
+pub spec fn Logbook.has_no_repeats(self) -> Bool {
+  every pairs in @touching { are_distinct(pairs) }
+}
+
+pub spec fn are_distinct<T: Equal>(items: [T]) -> Bool {
+  every later in 0..items.size {
+    every earlier in 0..later { items[earlier] != items[later] }
+  }
 }

@@ -15,6 +15,7 @@ pub type Outcome {
 }
   claim @frames.size == last_tick + 1 and every frame in @frames { chains_hold(@rafts, frame) }
   claim @logbook.raft_count == @rafts.size and @logbook.touching.size == last_tick
+  claim @logbook.has_no_repeats()
   claim every tick in 0..last_tick {
     are_all_touching(@logbook.touching[tick], @rafts, @frames[tick], @frames[tick + 1])
   }
