@@ -15,8 +15,37 @@ pub fn starting_plan(harbor: Harbor) -> Plan { harbor.districts.map(district => 
 
 pub fn chain_used(plan: [Mooring]) -> Int { plan.sum(mooring => Int(mooring.chain)) }
 
+// The bylaws, with their distances written out so that a slip in the code isn't repeated here.
+pub spec fn obeys_bylaws(harbor: Harbor, plan: [Mooring]) -> Bool {
+  plan.size == harbor.districts.size and every raft in 0..plan.size {
+    (district, mooring) = (harbor.districts[raft], plan[raft])
+    is_off_the_shore(mooring.x, mooring.y)
+      and if district.is_fixed {
+        mooring == district.start
+      } else {
+        has_room(harbor, plan, raft, mooring.x, mooring.y)
+      }
+  }
+}
+
+pub spec fn is_off_the_shore(x: Int, y: Int) -> Bool { 60 <= x <= 1040 and 60 <= y <= 560 }
+
+// This spot is outside every reserve, and at least 180 m from every other raft's anchor.
+pub spec fn has_room(harbor: Harbor, plan: [Mooring], raft: Int, x: Int, y: Int) -> Bool {
+  (every reserve in harbor.reserves { spans(reserve.x - x, reserve.y - y, reserve.radius) })
+    and every other in 0..plan.size {
+      other == raft or spans(plan[other].x - x, plan[other].y - y, 180)
+    }
+}
+
+pub spec fn spans(across: Int, down: Int, least: Int) -> Bool {
+  across * across + down * down >= least * least
+}
+
 // A plan that comes from a link or from storage has to pass this.
 pub fn is_lawful(harbor: Harbor, plan: [Mooring]) -> Bool {
+  claim result == obeys_bylaws(harbor, plan)
+
   // This comes first so that no distance below is large enough to overflow.
   if plan.size != harbor.districts.size or not plan.all(it => is_offshore(it.x, it.y)) {
     return false
@@ -33,10 +62,25 @@ pub fn is_lawful(harbor: Harbor, plan: [Mooring]) -> Bool {
 pub fn anchored_near(harbor: Harbor, plan: [Mooring], raft: Size, x: Int, y: Int) -> Mooring {
   claim result.chain == plan[raft].chain
   claim result == plan[raft] or may_anchor(harbor, plan, raft, result.x, result.y)
+  claim if obeys_bylaws(harbor, plan) and not harbor.districts[raft].is_fixed {
+    obeys_bylaws(harbor, plan.with_item_at(raft, result))
+  }
+
+  // A lawful spot on the grid is never refused.
+  spec is_granted =
+    x % 10 == 0 and y % 10 == 0 and is_off_the_shore(x, y) and has_room(harbor, plan, raft, x, y)
+  claim if is_granted { result.x == x and result.y == y }
 
   var best = plan[raft]
-  for spot_y in shore_margin..=harbor_height - shore_margin by grid {
-    for spot_x in shore_margin..=harbor_width - shore_margin by grid {
+  for row in 0..harbor_height / grid {
+    invariant if is_granted and y < row * grid { best.x == x and best.y == y }
+
+    for column in 0..harbor_width / grid {
+      invariant if is_granted and (y < row * grid or (y == row * grid and x < column * grid)) {
+        best.x == x and best.y == y
+      }
+
+      (spot_x, spot_y) = (column * grid, row * grid)
       is_nearer = square(spot_x - x, spot_y - y) < square(best.x - x, best.y - y)
       if is_nearer and may_anchor(harbor, plan, raft, spot_x, spot_y) {
         best = Mooring { ..best, x: spot_x, y: spot_y }
