@@ -1,24 +1,19 @@
 // A plan as a piece of a link: the harbor's id, and then each mooring, as in the-gut_320.310.20_….
 import ./drift { Chain, Mooring }
-import ./harbor { Harbor }
-import ./plan { Plan, is_lawful }
+import ./harbors { harbors }
+import ./lawful_plan { LawfulPlan }
 
-pub fn write(harbor: Harbor, plan: [Mooring]) -> Text {
-  harbor.id + plan.map(mooring => "_{mooring.x}.{mooring.y}.{mooring.chain}").join("")
+pub fn write(plan: LawfulPlan) -> Text {
+  plan.harbor().id + plan.moorings.map(it => "_{it.x}.{it.y}.{it.chain}").join("")
 }
 
-// Returns the harbor's index and the plan.
-pub fn parse(harbors: [Harbor], text: Str) -> (Size, Plan)? {
-  claim if result is some((index, plan)) {
-    index < harbors.size and is_lawful(harbors[index], plan)
-  }
-
-  (id, some(moorings)) = text.cut('_') else return none
+pub fn parse(text: Str) -> LawfulPlan? {
+  (id, some(rest)) = text.cut('_') else return none
   index = try harbors.find_where(harbor => harbor.id == id)
-  var plan = List<Mooring>()
-  for part in moorings.split('_') { plan.push(try parse_mooring(part)) }
+  var moorings = List<Mooring>()
+  for part in rest.split('_') { moorings.push(try parse_mooring(part)) }
 
-  if is_lawful(harbors[index], plan) { (index, plan) } else { none }
+  LawfulPlan.of(index, moorings)
 }
 
 fn parse_mooring(text: Str) -> Mooring? {

@@ -4,8 +4,9 @@ import storage
 import extra/undo
 import ../rules/drift { Chain, Mooring }
 import ../rules/harbors { harbors }
+import ../rules/lawful_plan { LawfulPlan }
 import ../rules/outcome { Outcome }
-import ../rules/plan { Plan, anchored_near, chain_used, is_lawful, starting_plan }
+import ../rules/plan { Plan, anchored_near, chain_used }
 import ../rules/verdict { are_all_content }
 
 // The maps go by a harbor's id. A record is the least chain that has solved its harbor.
@@ -17,29 +18,31 @@ data Saved {
 
 Saved is Json
 
-var history = undo.History<Plan>.new()
+var history = undo.History<LawfulPlan>.new()
 
 live store = storage.slot("moorings", Saved {}, on.outside_change: @history.clear())
 
 // This is only read from storage as the page opens, so that two tabs can be in different harbors.
-pub var harbor_index: Size = harbors.find_where(it => it.id == @store.value.last_harbor) else 0
+var chosen_harbor: Size = harbors.find_where(it => it.id == @store.value.last_harbor) else 0
 
 // The plan as it is partway through a gesture, which will either keep it or discard it.
-var draft: Plan? = none
+var draft: LawfulPlan? = none
 
 var picked: Size? = none
 
+live saved_plan = @store.value.plans.get(harbors[@chosen_harbor].id) else []
+live kept = LawfulPlan.of(@chosen_harbor, @saved_plan) else LawfulPlan.starting(@chosen_harbor)
+
+// The harbor and the moorings on show are both read from this, so they always go together.
+pub live in_use = @draft else @kept
+
+pub live harbor_index = @in_use.harbor_index
 pub live harbor = harbors[@harbor_index]
+pub live moorings = @in_use.moorings
 
 // The raft that the player is working on, which starts as the first that they can move.
 pub live selected: Size = @picked else @harbor.districts.find_where(it => not it.is_fixed) else 0
 
-live kept = match @store.value.plans.get(@harbor.id) {
-  some(saved) if is_lawful(@harbor, saved) => saved
-  else => starting_plan(@harbor)
-}
-
-pub live moorings = @draft else @kept
 pub live forecast = Outcome.of(@harbor, @moorings)
 pub live is_solved = are_all_content(@forecast.journeys)
 pub live records = @store.value.records
@@ -47,7 +50,7 @@ pub live can_undo = @history.can_undo()
 pub live can_redo = @history.can_redo()
 
 pub fn open_harbor(index: Size) {
-  @harbor_index = index
+  @chosen_harbor = index
   @draft = none
   @picked = none
   @history.clear()
@@ -65,17 +68,15 @@ pub fn try_anchor(raft: Size, x: Int, y: Int) {
 }
 
 fn try_mooring(raft: Size, mooring: Mooring) {
-  var changed = copy @moorings
-  changed[raft] = mooring
   @picked = raft
-  if is_lawful(@harbor, changed) { @draft = changed }
+  if @in_use.with_mooring(raft, mooring) is some(changed) { @draft = changed }
 }
 
 pub fn keep_draft() { adopt(@draft.take() else return) }
 
 pub fn discard_draft() { @draft = none }
 
-pub fn start_over() { adopt(starting_plan(@harbor)) }
+pub fn start_over() { adopt(LawfulPlan.starting(@harbor_index)) }
 
 pub fn step_back() {
   var current = copy @kept
@@ -88,20 +89,21 @@ pub fn step_forward() {
 }
 
 // Changes the whole plan, as one step that can be undone.
-pub fn adopt(chosen: Plan) {
+pub fn adopt(chosen: LawfulPlan) {
   if chosen == @kept { return }
   @history.record(@kept)
   save(chosen)
 }
 
-fn save(chosen: Plan) {
+fn save(chosen: LawfulPlan) {
   @draft = none
-  id = copy @harbor.id
-  does_solve = are_all_content(Outcome.of(@harbor, chosen).journeys)
+  id = copy chosen.harbor().id
+  does_solve = are_all_content(Outcome.of(chosen.harbor(), chosen.moorings).journeys)
   @store.change(saved => {
-    saved.plans[id] = chosen
+    saved.plans[id] = chosen.moorings
     if does_solve {
-      saved.records[id] = min(chain_used(chosen), saved.records.get(id) else Int.max_value())
+      saved.records[id] =
+        min(chain_used(chosen.moorings), saved.records.get(id) else Int.max_value())
     }
   })
 }

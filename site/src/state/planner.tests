@@ -58,6 +58,20 @@ test "a saved plan that's damaged or unlawful gives way to the starting one" {
   expect tab.texts(css(".length")) == ["200 m", "100 m", "50 m", "20 m"]
 }
 
+// Herring Sound's plan as it's saved, with a short chain on Kipper Row.
+fn saved_with_kipper_row_at(x: Int) -> Text {
+  others = `{"x":750,"y":290,"chain":100},{"x":580,"y":130,"chain":50},{"x":760,"y":470,"chain":20}`
+  `{"plans":{"herring-sound":[{"x":` + "{x}" + `,"y":310,"chain":90},` + others + "]}}"
+}
+
+test "a whole saved plan is used only if it's lawful, whether it comes by reload or from a tab" {
+  tab = open_tab("/")
+  (x, chain) = each((570, "90"), (580, "200"), (59, "200"), (Int.max_value(), "200"))
+  tab.store(:local, "moorings", saved_with_kipper_row_at(x))
+  if each(true, false) { tab.reload() }
+  expect tab.value("Chain of Kipper Row") == chain
+}
+
 test "the toy still works when nothing can be saved" {
   tab = open_tab("/")
   tab.set_storage_full(true)

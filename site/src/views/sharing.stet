@@ -3,7 +3,6 @@ import browser
 import icons { Icon }
 import router
 import widgets/toasts
-import ../rules/harbors { harbors }
 import ../rules/link
 import ../state/planner
 
@@ -12,8 +11,8 @@ task open_shared_plan {
 
   // If the plan stayed in the address, a reload would put it back over any later work.
   router.replace("/")
-  if link.parse(harbors, text) is some((index, plan)) {
-    planner.open_harbor(index)
+  if link.parse(text) is some(plan) {
+    planner.open_harbor(plan.harbor_index)
     planner.adopt(plan)
     if planner.can_undo {
       toasts.show("This plan came from a link. Undo brings yours back.")
@@ -26,7 +25,7 @@ task open_shared_plan {
 action copy_link() {
   skip if running
 
-  address = "{window.origin}/?plan={link.write(planner.harbor, planner.moorings)}"
+  address = "{window.origin}/?plan={link.write(planner.in_use)}"
   if await Clipboard.write(address) {
     toasts.show("A link to this plan has been copied.", kind: :success)
   } else {
