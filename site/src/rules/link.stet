@@ -3,20 +3,96 @@ import ./drift { Chain, Mooring }
 import ./harbors { harbors }
 import ./lawful_plan { LawfulPlan }
 
+part proofs/link
+
+spec fn spelling(mooring: Mooring) -> [u8] { "{mooring.x}.{mooring.y}.{mooring.chain}".bytes }
+
+// The text's pieces are the spellings of these moorings.
+spec fn spells(text: [u8], moorings: [Mooring]) -> Bool {
+  text.parts('_') == moorings.map(spelling)
+}
+
+// The text is this plan's link.
+spec fn is_link_to(text: [u8], plan: LawfulPlan) -> Bool {
+  text.cut('_').0 == plan.harbor().id.bytes
+    and text.cut('_').1 is some(rest)
+    and spells(rest, plan.moorings)
+}
+
+pub proof fn a_link_opens_as_the_same_plan(plan: LawfulPlan) { claim parse(write(plan)) == plan }
+
 pub fn write(plan: LawfulPlan) -> Text {
-  plan.harbor().id + plan.moorings.map(it => "_{it.x}.{it.y}.{it.chain}").join("")
+  claim is_link_to(result, plan)
+
+  proof the_id_finds_its_harbor(plan.harbor_index)
+  moorings = write_moorings(plan.moorings)
+  proof cut_join(plan.harbor().id, '_', moorings)
+  "{plan.harbor().id}_{moorings}"
+}
+
+fn write_moorings(moorings: [Mooring]) -> Text {
+  require moorings.size > 0
+  claim spells(result, moorings)
+
+  var text = write_mooring(moorings[0])
+  for next in 1..moorings.size {
+    invariant spells(text, moorings[..next])
+
+    piece = write_mooring(moorings[next])
+    proof parts_join(text, '_', piece)
+    text.add("_{piece}")
+  }
+
+  text
+}
+
+fn write_mooring(mooring: Mooring) -> Text {
+  claim result.bytes == spelling(mooring) and result.bytes.parts('_') == [spelling(mooring)]
+
+  proof parts_one(spelling(mooring), '_')
+  "{mooring.x}.{mooring.y}.{mooring.chain}"
 }
 
 pub fn parse(text: Str) -> LawfulPlan? {
+  claim every plan: LawfulPlan {
+    if is_link_to(text, plan) { result == plan }
+  }
+
+  prove every index in 0..harbors.size {
+    harbors.find_where(it => it.id == harbors[index].id) == index
+  } by {
+    the_id_finds_its_harbor(index)
+  }
+
   (id, some(rest)) = text.cut('_') else return none
   index = try harbors.find_where(harbor => harbor.id == id)
-  var moorings = List<Mooring>()
-  for part in rest.split('_') { moorings.push(try parse_mooring(part)) }
+  LawfulPlan.of(index, try parse_moorings(rest))
+}
 
-  LawfulPlan.of(index, moorings)
+fn parse_moorings(text: Str) -> List<Mooring>? {
+  claim every wanted: List<Mooring> {
+    if spells(text, wanted) { result == wanted }
+  }
+
+  var moorings = List<Mooring>()
+  for at, piece in text.split('_').list() {
+    invariant every wanted: List<Mooring> {
+      if spells(text, wanted) { moorings == wanted[..at] }
+    }
+
+    moorings.push(try parse_mooring(piece))
+  }
+
+  moorings
 }
 
 fn parse_mooring(text: Str) -> Mooring? {
+  claim every wanted: Mooring {
+    if text.bytes == spelling(wanted) { result == wanted }
+  }
+
+  prove every it: Mooring { has_three_numbers(it) } by { dots_part_the_numbers(it) }
+
   [x, y, chain] = text.split('.').list() else return none
   Mooring { x: try x.to_int(), y: try y.to_int(), chain: try Chain.of(try chain.to_int()) }
 }

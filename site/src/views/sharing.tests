@@ -1,4 +1,6 @@
 import test_tabs { css, open_tab, role }
+import ../rules/harbors { harbors }
+import ../rules/lawful_plan { LawfulPlan }
 
 with test_tabs
 
@@ -22,6 +24,17 @@ test "a link opens its plan, and Undo brings back the one that it replaced" {
   expect other.is_visible("This plan came from a link. Undo brings yours back.")
   other.click("Undo")
   expect other.value("Chain of Old Tub") == "200"
+}
+
+test "in every harbor, a link comes through the address and is shared again as it was" {
+  index = each(0..harbors.size)
+  plan = LawfulPlan.of(index, harbors[index].pilots_plan) else panic("the pilot keeps the bylaws")
+  address = "/?plan={link.write(plan)}"
+  tab = open_tab(address)
+  expect tab.texts(css("aside h2")) == [harbors[index].name]
+  expect tab.texts(css(".length")) == plan.moorings.map(it => "{it.chain} m")
+  tab.click("Share this plan")
+  expect (tab.copied() else "").ends_with(address)
 }
 
 test "work on a shared plan survives a reload" {
