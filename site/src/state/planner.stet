@@ -1,26 +1,17 @@
 // The harbor that's being planned, the plan, and what comes of it. Plans are saved in the browser.
-import json { Json }
 import storage
 import extra/undo
 import ../rules/drift { Chain, Mooring }
 import ../rules/harbors { harbors }
 import ../rules/lawful_plan { LawfulPlan }
 import ../rules/outcome { Outcome }
-import ../rules/plan { Plan, anchored_near, chain_used }
+import ../rules/plan { anchored_near }
+import ../rules/progress { Progress }
 import ../rules/verdict { are_all_content }
-
-// The maps go by a harbor's id. A record is the least chain that has solved its harbor.
-data Saved {
-  last_harbor: Text = "",
-  plans: Map<Text, Plan> = Map(),
-  records: Map<Text, Int> = Map(),
-}
-
-Saved is Json
 
 var history = undo.History<LawfulPlan>.new()
 
-live store = storage.slot("moorings", Saved {}, on.outside_change: @history.clear())
+live store = storage.slot("moorings", Progress(), on.outside_change: @history.clear())
 
 // This is only read from storage as the page opens, so that two tabs can be in different harbors.
 var chosen_harbor: Size = harbors.find_where(it => it.id == @store.value.last_harbor) else 0
@@ -30,8 +21,7 @@ var draft: LawfulPlan? = none
 
 var picked: Size? = none
 
-live saved_plan = @store.value.plans.get(harbors[@chosen_harbor].id) else []
-live kept = LawfulPlan.of(@chosen_harbor, @saved_plan) else LawfulPlan.starting(@chosen_harbor)
+live kept = @store.value.plan_for(@chosen_harbor)
 
 // The harbor and the moorings on show are both read from this, so they always go together.
 pub live in_use = @draft else @kept
@@ -54,7 +44,7 @@ pub fn open_harbor(index: Size) {
   @draft = none
   @picked = none
   @history.clear()
-  @store.change(saved => saved.last_harbor = harbors[index].id)
+  @store.change(progress => progress.last_harbor = harbors[index].id)
 }
 
 pub fn select(raft: Size) { @picked = raft }
@@ -97,13 +87,5 @@ pub fn adopt(chosen: LawfulPlan) {
 
 fn save(chosen: LawfulPlan) {
   @draft = none
-  id = copy chosen.harbor().id
-  does_solve = are_all_content(Outcome.of(chosen.harbor(), chosen.moorings).journeys)
-  @store.change(saved => {
-    saved.plans[id] = chosen.moorings
-    if does_solve {
-      saved.records[id] =
-        min(chain_used(chosen.moorings), saved.records.get(id) else Int.max_value())
-    }
-  })
+  @store.change(progress => progress.keep(chosen))
 }

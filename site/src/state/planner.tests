@@ -89,3 +89,36 @@ test "two tabs can plan different harbors at once" {
   first.click(role(:tab, "The Gut"))
   expect first.value("Chain of Old Tub") == "85"
 }
+
+test "two tabs in one harbor share the better of their records, through a reload" {
+  (first, second) = (open_tab("/"), open_tab("/"))
+  first.type("Chain of Kipper Row", "260")
+  second.type("Chain of Kipper Row", "280")
+  first.reload()
+  for tab in [first, second] {
+    expect tab.value("Chain of Kipper Row") == "280"
+    expect tab.texts(css(".par")) == ["Your best, 430 m of chain, beats the pilot's 440 m."]
+  }
+}
+
+test "a plan that solves the harbor only partway through a drag sets no record" {
+  tab = open_tab("/")
+  tab.resize(1440, 900)
+  tab.point_at(css("#chart"), 320.0, 310.0)
+  tab.pointer_down()
+  tab.point_at(css("#chart"), 260.0, 310.0)
+  expect tab.texts(css(".days")) == ["12 of 12 good days"]
+  is_given_up = each(true, false)
+  if is_given_up { tab.press("escape") }
+  tab.pointer_up()
+  expect tab.count(css(".par")) == if is_given_up { 0 } else { 1 }
+}
+
+test "a record that was saved earlier shows in its own harbor, and no other" {
+  tab = open_tab("/")
+  tab.store(:local, "moorings", `{"last_harbor":"the-gut","plans":{},"records":{"the-gut":550}}`)
+  tab.reload()
+  expect tab.texts(css(".par")) == ["Your best, 550 m of chain, matches the pilot's 550 m."]
+  tab.click(role(:tab, "Herring Sound"))
+  expect tab.count(css(".par")) == 0
+}
