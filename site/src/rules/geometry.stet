@@ -27,6 +27,8 @@ pub fn Point.is_within(self, distance: Int, other: Point) -> Bool {
 pub fn tether(wanted: Point, anchor: Point, reach: Size) -> Point {
   claim result.is_within(reach, anchor)
   claim if wanted.is_within(reach, anchor) { result == wanted }
+  claim min(wanted.x, anchor.x) <= result.x <= max(wanted.x, anchor.x)
+  claim min(wanted.y, anchor.y) <= result.y <= max(wanted.y, anchor.y)
 
   if wanted.is_within(reach, anchor) { return wanted }
   offset = wanted.minus(anchor)

@@ -19,11 +19,3 @@ test "no two harbors share an id, and no two neighbors a name" {
   residents = harbors[each(0..harbors.size)].residents
   expect Set.of(residents.map(resident => resident.name)).size == residents.size
 }
-
-// The bylaws only ask that a fixed anchor stays where it is.
-test "the fixed anchors would be lawful even if they weren't fixed" {
-  var harbor = harbors[each(0..harbors.size)]
-  for edit district in harbor.districts { district.is_fixed = false }
-
-  expect is_lawful(harbor, starting_plan(harbor))
-}

@@ -1,9 +1,10 @@
 // What comes of a plan. Everything that the page shows about the two days is read from an Outcome.
 import ./clock { last_tick }
-import ./drift { Frame, Mooring, Raft, chains_hold, drift }
+import ./drift { Frame, Mooring, Raft, chains_hold, drift, is_shipshape }
 import ./harbor { Harbor }
 import ./journey { Journey }
 import ./logbook { Logbook, are_all_touching, decks_touch }
+import ./plan { obeys_bylaws }
 
 // These claims tie the steps together: the frames keep to the chains, the logbook is true to the
 // frames, and the journeys keep to the logbook.
@@ -28,6 +29,9 @@ pub fn Outcome.of(harbor: Harbor, plan: [Mooring]) -> Outcome {
   }
 
   claim every i in 0..harbor.residents.size { result.journeys[i].belongs_to(harbor.residents[i]) }
+  claim if obeys_bylaws(harbor, plan) {
+    every frame in result.frames { is_shipshape(result.rafts, frame) }
+  }
 
   rafts =
     List.filled_by(plan.size, i => Raft { mooring: plan[i], radius: harbor.districts[i].radius })

@@ -20,11 +20,8 @@ pub spec fn obeys_bylaws(harbor: Harbor, plan: [Mooring]) -> Bool {
   plan.size == harbor.districts.size and every raft in 0..plan.size {
     (district, mooring) = (harbor.districts[raft], plan[raft])
     is_off_the_shore(mooring.x, mooring.y)
-      and if district.is_fixed {
-        mooring == district.start
-      } else {
-        has_room(harbor, plan, raft, mooring.x, mooring.y)
-      }
+      and has_room(harbor, plan, raft, mooring.x, mooring.y)
+      and (not district.is_fixed or mooring == district.start)
   }
 }
 
@@ -53,7 +50,7 @@ pub fn is_lawful(harbor: Harbor, plan: [Mooring]) -> Bool {
 
   plan.size.all_below(raft => {
     (district, mooring) = (harbor.districts[raft], plan[raft])
-    if district.is_fixed { return mooring == district.start }
+    if district.is_fixed and mooring != district.start { return false }
     may_anchor(harbor, plan, raft, mooring.x, mooring.y)
   })
 }
