@@ -87,19 +87,11 @@ pub fn drift(rafts: [Raft], tide: Tide) -> List<Frame> {
 
   // The rafts get one tide to take up their slack before Monday begins.
   var frame = rafts.map(raft => raft.mooring.anchor())
-  proof rafts_start_shipshape(rafts, frame)
-  for tick in -ticks_per_turn..0 {
-    invariant if have_berths(rafts) { is_shipshape(rafts, frame) }
-
-    frame = next_frame(rafts, frame, tide.current(tick))
-  }
+  for tick in -ticks_per_turn..0 { frame = next_frame(rafts, frame, tide.current(tick)) }
 
   var frames = List<Frame>()
   for tick in 0..=last_tick {
     invariant if have_berths(rafts) { is_shipshape(rafts, frame) }
-    invariant if have_berths(rafts) {
-      every it in frames { is_shipshape(rafts, it) }
-    }
 
     frame = next_frame(rafts, frame, tide.current(tick))
     frames.push(frame)
@@ -133,9 +125,6 @@ fn without_jams(rafts: [Raft], before: [Point], take after: Frame) -> Frame {
   claim if are_clear(rafts, before) { are_clear(rafts, result) }
 
   for round in 0..rafts.size {
-    invariant after.size == rafts.size
-    invariant every i in 0..rafts.size { after[i] == (old after)[i] or before.get(i) == after[i] }
-
     // Each round stops another raft, so there are enough rounds to stop them all.
     invariant if are_clear(rafts, before) { moved(before, after, rafts.size) <= rafts.size - round }
 

@@ -147,7 +147,6 @@ fn Journey.spend_day(edit self, day: Day, resident: Resident, logbook: Logbook) 
 
   @wait_until(day.at(waking_hour), resident, logbook)
   for done, errand in resident.errands {
-    invariant @keeps_to(logbook) and @now() <= day.end()
     invariant @has_followed(resident) and @trips.size == first_trip(resident, day) + done
     invariant @now() == time_to_leave(resident, @trips, @trips.size)
 

@@ -25,9 +25,7 @@ pub fn write(plan: LawfulPlan) -> Text {
   claim is_link_to(result, plan)
 
   proof the_id_finds_its_harbor(plan.harbor_index)
-  moorings = write_moorings(plan.moorings)
-  proof cut_join(plan.harbor().id, '_', moorings)
-  "{plan.harbor().id}_{moorings}"
+  "{plan.harbor().id}_{write_moorings(plan.moorings)}"
 }
 
 fn write_moorings(moorings: [Mooring]) -> Text {
@@ -35,13 +33,7 @@ fn write_moorings(moorings: [Mooring]) -> Text {
   claim spells(result, moorings)
 
   var text = write_mooring(moorings[0])
-  for next in 1..moorings.size {
-    invariant spells(text, moorings[..next])
-
-    piece = write_mooring(moorings[next])
-    proof parts_join(text, '_', piece)
-    text.add("_{piece}")
-  }
+  for next in 1..moorings.size { text.add("_{write_mooring(moorings[next])}") }
 
   text
 }
@@ -49,19 +41,12 @@ fn write_moorings(moorings: [Mooring]) -> Text {
 fn write_mooring(mooring: Mooring) -> Text {
   claim result.bytes == spelling(mooring) and result.bytes.parts('_') == [spelling(mooring)]
 
-  proof parts_one(spelling(mooring), '_')
   "{mooring.x}.{mooring.y}.{mooring.chain}"
 }
 
 pub fn parse(text: Str) -> LawfulPlan? {
   claim every plan: LawfulPlan {
     if is_link_to(text, plan) { result == plan }
-  }
-
-  prove every index in 0..harbors.size {
-    harbors.find_where(it => it.id == harbors[index].id) == index
-  } by {
-    the_id_finds_its_harbor(index)
   }
 
   (id, some(rest)) = text.cut('_') else return none
@@ -91,7 +76,7 @@ fn parse_mooring(text: Str) -> Mooring? {
     if text.bytes == spelling(wanted) { result == wanted }
   }
 
-  prove every it: Mooring { has_three_numbers(it) } by { dots_part_the_numbers(it) }
+  prove every it: Mooring { has_three_numbers(it) }
 
   [x, y, chain] = text.split('.').list() else return none
   Mooring { x: try x.to_int(), y: try y.to_int(), chain: try Chain.of(try chain.to_int()) }

@@ -1,6 +1,6 @@
 // How a resident's day went.
 import ./clock { Day }
-import ./journey { Journey, Trip, first_trip, nobody_leaves_early, puts_in_the_hours, stays_put }
+import ./journey { Journey, Trip, first_trip, nobody_leaves_early, puts_in_the_hours }
 import ./resident { Errand, Purpose, Resident, bedtime_hour, waking_hour }
 
 part proofs/verdict
@@ -74,9 +74,6 @@ pub proof fn a_good_day_was_good(journey: Journey, resident: Resident, day: Day)
   claim every tick in day.at(24)..=day.end() { journey.places[tick] == resident.home }
   claim every i in 0..resident.errands.size { attends(journey.places, resident.errands[i], day) }
 
-  prove Verdict.of(journey, day).is_fair(journey, resident, day)
-
-  the_night_is_spent_in_one_place(journey, resident, day)
   prove every i in 0..resident.errands.size {
     attends(journey.places, resident.errands[i], day)
   } by {

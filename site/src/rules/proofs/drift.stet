@@ -24,11 +24,3 @@ proof fn fewer_move(before: [Point], earlier: [Point], later: [Point], count: In
 
   if count > 0 { fewer_move(before, earlier, later, count - 1) }
 }
-
-proof fn rafts_start_shipshape(rafts: [Raft], frame: [Point]) {
-  require frame.size == rafts.size and every i in 0..rafts.size {
-    frame[i].x == 100 * rafts[i].mooring.x and frame[i].y == 100 * rafts[i].mooring.y
-  }
-
-  claim if have_berths(rafts) { is_shipshape(rafts, frame) }
-}

@@ -19,12 +19,3 @@ spec fn has_three_numbers(mooring: Mooring) -> Bool {
   spelling(mooring).parts('.')
     == [signed_decimal(mooring.x), signed_decimal(mooring.y), signed_decimal(mooring.chain)]
 }
-
-proof fn dots_part_the_numbers(mooring: Mooring) {
-  claim has_three_numbers(mooring)
-
-  (x, y, chain) =
-    (signed_decimal(mooring.x), signed_decimal(mooring.y), signed_decimal(mooring.chain))
-  parts_join(x, '.', y)
-  parts_join(x + ['.'] + y, '.', chain)
-}

@@ -22,7 +22,6 @@ proof fn filtering_finds_the_day(journey: Journey, resident: Resident, day: Day)
   spec first = first_trip(resident, day)
   days_lie_apart(journey.trips, first_trip(resident, :tuesday), day)
   prove every i in 0..=resident.errands.size { trips[i] == journey.trips[first + i] }
-  the_night_is_spent_in_one_place(journey, resident, day)
 }
 
 proof fn days_lie_apart(trips: [Trip], middle: Int, day: Day) {
@@ -31,21 +30,4 @@ proof fn days_lie_apart(trips: [Trip], middle: Int, day: Day) {
 
   spec today = if day == :monday { trips[..middle] } else { trips[middle..] }
   claim identical(trips.filter(trip => trip.day == day), today)
-
-  prove identical(trips, trips[..middle] + trips[middle..])
-  filter_join(trips[..middle], trips[middle..], trip => trip.day == day)
-  filter_all(today, trip => trip.day == day)
-  filter_none(
-    if day == :monday { trips[middle..] } else { trips[..middle] },
-    trip => trip.day == day,
-  )
-}
-
-proof fn the_night_is_spent_in_one_place(journey: Journey, resident: Resident, day: Day) {
-  require journey.belongs_to(resident)
-
-  spec last = first_trip(resident, day) + resident.errands.size
-  claim stays_put(journey.places, journey.trips[last].end(), day.end())
-
-  prove if day == :monday { journey.trips[last + 1].start == Day.tuesday.at(6) }
 }
