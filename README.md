@@ -22,34 +22,62 @@ It's written in Stet, whose pages are experimental. This one has only been tried
 
 ## The rules
 
-Time passes in ticks of five minutes. These are proved, for every plan and every tick:
+Time passes in ticks of five minutes, and a day runs from 04:00 to 04:00. Residents don't plan
+ahead, so they'll go to work with no way back. Chains don't tangle.
+
+### Proved
 
 | Rule | Where, in site/src/rules |
 |-|-|
 | The middle of a raft is never farther from its anchor than its chain is long. | drift, outcome |
+| Under a lawful plan, decks stay off the shore, and no two overlap by 5 m. | drift, outcome |
 | Two rafts are recorded as touching exactly when their decks are within 2 m at both ends of a tick. | logbook |
+| The meetings are exactly the unbroken runs of recorded touches, each listed once. | logbook, outcome |
 | A resident changes rafts only while the two decks touch. | journey, outcome |
 | No way over the recorded touches arrives sooner than a trip does, from where and when it began. A trip is given up only if no way meets its deadline. | route, journey |
+| Each journey is its own resident's, and starts at their home. On both days they set out at 06:00, try each errand in order, stay for its hours, and head home. They don't stir between trips. An errand's deadline is four hours after it's due, and home's is 04:00. | journey, outcome |
 | Every resident is on exactly one raft, and the head counts add up to the population. | journey, outcome |
+| A day is good exactly when every errand was made on time and the resident was home by midnight. A harbor is solved exactly when everyone has two good days. | verdict |
+| Each resident is in one notice a day. Those listed as sleeping out are exactly those who aren't home at 04:00, each with the raft that they're on. | verdict, report |
+| The headline names the sleepers, or counts them if there are over three. It says that all is well exactly when the harbor is solved. | report |
+| A plan is lawful exactly when it moors every district, its anchors are 180 m apart, 60 m from the shore and outside the reserves, and no fixed mooring has changed. An anchor that's dropped on a lawful spot of the 10 m grid lands there. | plan |
+| The plan in use is lawful after any edit, Undo, link or reload, since its type can hold no other. | lawful_plan |
+| The text that's written for a link reads back as the same harbor and plan. | link |
+| Keeping a plan sets a best length only if the plan solves that harbor, and then the best is the lesser of its chain and the old best. Other harbors are left alone. | progress |
+
+### Where the proofs stop
 
 These are only tested:
 
-- **Which trips people make, and when.** They set out at 06:00, run their errands in order, and stay
-  a set number of hours at each. They skip an errand if they'd be over four hours late. If they
-  can't get home by 04:00, they sleep where they are, and start the next day from there. They don't
-  plan ahead, so they'll go to work with no way back. The arrivals and the count of good days are
-  compared with a plain model, on 60 plans.
-- **How rafts move.** The current turns full circle in 12 h 25 min. Rafts push each other aside,
-  stay off the shore, and jam rather than overlap by 5 m. Chains don't tangle.
-- **Where anchors may go.** They stay 180 m apart, and clear of the shore and the reserves, and a
-  fixed one can't be moved. A saved or shared plan that breaks these rules isn't used.
+- **How rafts move.** The current turns full circle in 12 h 25 min, and rafts push each other aside
+  or jam. The proofs only say where a raft can't be, and only at each tick.
+- **The report's wording,** including that a sentence has no names but its notice's, and the number
+  of good days in the score. The diaries are tested by examples alone.
+- **Where an anchor lands** if it's dropped off the grid or on an unlawful spot.
 - **That each harbor can be solved,** and that it doesn't start out solved.
-- **All that the page shows and does,** including the drawings and the report's words.
+- **All that the page shows and does.** That includes the drawings, passing the plan in use to the
+  rules, which plan Undo brings back, when a plan is kept, and the way that a link's text gets
+  through the address and a plan through storage.
+
+As a second check, arrivals and verdicts are compared with a plain model, and decks are measured
+against each other and the shore. That's done on 250 fixed plans and on generated ones: near the
+pilot's, near the starting one, scattered over the harbor, and huddled together.
+
+These are checked, and not proved:
+
+- **A saved or shared plan** is checked against the bylaws as it's opened, and isn't used if it
+  breaks one. The build checks the starting plans.
+- **Indexes, sums and `require` lines** that the compiler can't prove are checked at run time. The
+  claims are about calls that return, and none says that the page never panics.
+
+**A best length that's read from storage is taken on trust,** since the plan that earned it isn't
+kept. Someone who edits their browser's storage can give themselves any score.
 
 ## The code
 
 In site/src, rules/ has plain functions with no vars or views, state/ has the vars, and views/ draws
-them. Start at rules/outcome.stet, which turns a plan into frames, a logbook and journeys.
+them. Start at rules/outcome.stet, which turns a plan into frames, a logbook and journeys. The
+lemmas that only serve a proof are in rules/proofs/.
 
 The page uses Stet's look, data table, tabs, dialog, toasts, tooltips, shortcuts, icons and undo. It
 leaves out extra/zoomable, since a drag and the arrow keys already move anchors on the chart, and
