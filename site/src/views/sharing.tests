@@ -50,3 +50,13 @@ test "a link that's cut short or breaks a bylaw is turned away" {
   expect tab.is_visible("That link has no plan that can be moored.")
   expect tab.texts(css("aside h2")) == ["Herring Sound"]
 }
+
+test "looking at a friend's plan costs neither one's own plan nor one's best" {
+  tab = open_tab("/")
+  tab.type("Chain of Kipper Row", "280")
+  tab.visit("/?plan=herring-sound_520.310.260_750.290.100_580.130.50_760.470.20")
+  expect tab.value("Chain of Kipper Row") == "260"
+  tab.reload()
+  expect tab.value("Chain of Kipper Row") == "280"
+  expect tab.texts(css(".par")) == ["Your best, 450 m of chain, is more than the pilot's 440 m."]
+}
