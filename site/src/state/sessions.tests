@@ -1,0 +1,115 @@
+// Generated sessions in the first harbor, checked against a plain model of what's on show, what's
+// saved and what can be undone. A plan is known by Kipper Row's chain.
+import test_tabs { BrowserTab, css, open_tab, role }
+
+with test_tabs
+
+const slider = "Chain of Kipper Row"
+const other_chains = 170
+
+table Length | meters: Int | solves: Bool {
+  starting   | 200         | false
+  short      | 120         | false
+  enough     | 260         | true
+  ample      | 280         | true
+}
+
+type Step =
+  | measure(Length)
+  | open_link(Length)
+  | start_over
+  | undo
+  | redo
+  | reload
+  | glance_at_the_gut
+
+type Steps = List<Step> where it.size <= 12
+
+data Stage { shown: Length = :starting, saved: Length = :starting }
+
+data Model {
+  now: Stage = Stage {},
+  past: List<Stage> = [],
+  future: List<Stage> = [],
+  best: Int? = none,
+}
+
+fn Model.change_to(edit self, length: Length) {
+  if length == @now.shown { return }
+  @past.push(@now)
+  @future.clear()
+  @now = Stage { shown: length, saved: length }
+  total = length.meters + other_chains
+  if length.solves { @best = min(total, @best else total) }
+}
+
+fn Model.reopen(edit self) {
+  @now.shown = @now.saved
+  @past.clear()
+  @future.clear()
+}
+
+fn take_step(step: Step, tab: BrowserTab, edit model: Model) {
+  match step {
+    :measure(length) => {
+      tab.type(slider, "{length.meters}")
+      model.change_to(length)
+    }
+    :open_link(length) => {
+      tab.visit("/?plan=herring-sound_520.310.{length.meters}_750.290.100_580.130.50_760.470.20")
+      model.reopen()
+      if length != model.now.saved { model.past.push(model.now) }
+      model.now.shown = length
+    }
+    :start_over => {
+      tab.click("Start over")
+      model.change_to(:starting)
+    }
+    :undo => {
+      tab.press("ctrl+z")
+      if model.past.pop() is some(stage) { model.future.push(replace(edit model.now, stage)) }
+    }
+    :redo => {
+      tab.press("ctrl+shift+z")
+      if model.future.pop() is some(stage) { model.past.push(replace(edit model.now, stage)) }
+    }
+    :reload => {
+      tab.reload()
+      model.reopen()
+    }
+    :glance_at_the_gut => {
+      tab.click(role(:tab, "The Gut"))
+      tab.click(css("[role=tab]", text: "Herring Sound"))
+      model.reopen()
+    }
+  }
+}
+
+fn check_session(steps: [Step]) {
+  // The second tab shows what's saved.
+  (tab, other) = (open_tab("/"), open_tab("/"))
+  var model = Model {}
+  for step in steps {
+    take_step(step, tab, edit model)
+    expect tab.value(slider) == "{model.now.shown.meters}"
+    expect other.value(slider) == "{model.now.saved.meters}"
+    expect tab.is_disabled("Undo") == model.past.is_empty()
+    expect tab.is_disabled("Redo") == model.future.is_empty()
+    if model.best is some(best) {
+      expect tab.has_text(css(".par"), "Your best, {best} m of chain")
+    } else {
+      expect tab.count(css(".par")) == 0
+    }
+  }
+}
+
+test "only the player's own changes reach the saved plan and the best" (steps: Steps) {
+  set_time_limit(120s)
+  check_session(steps)
+}
+
+test "a shared plan can be compared with one's own, changed, and given up again" {
+  check_session([
+    :measure(:short), :open_link(:enough), :undo, :redo, :measure(:ample), :undo, :reload,
+  ])
+}
