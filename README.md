@@ -18,7 +18,9 @@ It's written in Stet, whose pages are experimental. This one has only been tried
 - **Run the tides** to watch the two days, or drag along the threads to any moment.
 - **Read the report,** which follows every change. Each journey is a thread through time, the
   Gazette names those left sleeping at the office, and pressing a name opens that person's diary.
-- **Ask the pilot** if you're stuck. Plans are saved in the browser, and can be shared as links.
+- **Ask the pilot** if you're stuck. Plans are saved in the browser.
+- **Share a plan** as a link. Opening one leaves your own plan and your best alone. Once you change
+  it, it's saved in place of yours.
 
 ## The rules
 

@@ -9,12 +9,18 @@ import ../rules/plan { anchored_near }
 import ../rules/progress { Progress }
 import ../rules/verdict { are_all_content }
 
-var history = undo.History<LawfulPlan>.new()
+// What Undo goes back to: the player's own plan, and any shared one that was on show over it.
+data Stage { kept: LawfulPlan, shared: LawfulPlan? = none }
+
+var history = undo.History<Stage>.new()
 
 live store = storage.slot("moorings", Progress(), on.outside_change: @history.clear())
 
 // This is only read from storage as the page opens, so that two tabs can be in different harbors.
 var chosen_harbor: Size = harbors.find_where(it => it.id == @store.value.last_harbor) else 0
+
+// A plan from a link. It's only looked at, and isn't saved or scored until the player changes it.
+var shared: LawfulPlan? = none
 
 // The plan as it is partway through a gesture, which will either keep it or discard it.
 var draft: LawfulPlan? = none
@@ -22,9 +28,11 @@ var draft: LawfulPlan? = none
 var picked: Size? = none
 
 live kept = @store.value.plan_for(@chosen_harbor)
+live stage = Stage { kept: @kept, shared: @shared }
+live settled = @shared else @kept
 
 // The harbor and the moorings on show are both read from this, so they always go together.
-pub live in_use = @draft else @kept
+pub live in_use = @draft else @settled
 
 pub live harbor_index = @in_use.harbor_index
 pub live harbor = harbors[@harbor_index]
@@ -41,10 +49,18 @@ pub live can_redo = @history.can_redo()
 
 pub fn open_harbor(index: Size) {
   @chosen_harbor = index
+  @shared = none
   @draft = none
   @picked = none
   @history.clear()
   @store.change(progress => progress.last_harbor = harbors[index].id)
+}
+
+pub fn open_shared(plan: LawfulPlan) {
+  open_harbor(plan.harbor_index)
+  if plan == @kept { return }
+  @history.record(@stage)
+  @shared = plan
 }
 
 pub fn select(raft: Size) { @picked = raft }
@@ -69,23 +85,24 @@ pub fn discard_draft() { @draft = none }
 pub fn start_over() { adopt(LawfulPlan.starting(@harbor_index)) }
 
 pub fn step_back() {
-  var current = copy @kept
-  if @history.undo(edit current) { save(current) }
+  var current = copy @stage
+  if @history.undo(edit current) { move_to(current) }
 }
 
 pub fn step_forward() {
-  var current = copy @kept
-  if @history.redo(edit current) { save(current) }
+  var current = copy @stage
+  if @history.redo(edit current) { move_to(current) }
 }
 
 // Changes the whole plan, as one step that can be undone.
-pub fn adopt(chosen: LawfulPlan) {
-  if chosen == @kept { return }
-  @history.record(@kept)
-  save(chosen)
+fn adopt(chosen: LawfulPlan) {
+  if chosen == @settled { return }
+  @history.record(@stage)
+  move_to(Stage { kept: chosen })
 }
 
-fn save(chosen: LawfulPlan) {
+fn move_to(next: Stage) {
   @draft = none
-  @store.change(progress => progress.keep(chosen))
+  @shared = next.shared
+  @store.change(progress => progress.keep(next.kept))
 }

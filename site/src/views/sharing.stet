@@ -12,10 +12,11 @@ task open_shared_plan {
   // If the plan stayed in the address, a reload would put it back over any later work.
   router.replace("/")
   if link.parse(text) is some(plan) {
-    planner.open_harbor(plan.harbor_index)
-    planner.adopt(plan)
+    planner.open_shared(plan)
     if planner.can_undo {
-      toasts.show("This plan came from a link. Undo brings yours back.")
+      toasts.show(
+        "This plan came from a link. Changing it replaces yours, and Undo brings yours back."
+      )
     }
   } else {
     toasts.show("That link has no plan that can be moored.", kind: :warning)

@@ -15,13 +15,15 @@ test "sharing copies a whole link to the plan" {
   expect address.starts_with("http") and address.ends_with(shared)
 }
 
-test "a link opens its plan, and Undo brings back the one that it replaced" {
+test "a link opens its plan, and Undo brings back the player's own" {
   tab = open_tab("/")
   tab.click(role(:tab, "The Gut"))
   tab.type("Chain of Old Tub", "200")
   other = open_tab(shared)
   expect other.value("Chain of Old Tub") == "85"
-  expect other.is_visible("This plan came from a link. Undo brings yours back.")
+  expect other.is_visible(
+    "This plan came from a link. Changing it replaces yours, and Undo brings yours back."
+  )
   other.click("Undo")
   expect other.value("Chain of Old Tub") == "200"
 }
