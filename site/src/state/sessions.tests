@@ -1,5 +1,6 @@
 // Generated sessions in the first harbor, checked against a plain model of what's on show, what's
 // saved and what can be undone. A plan is known by Kipper Row's chain.
+import random
 import test_tabs { BrowserTab, css, open_tab, role }
 
 with test_tabs
@@ -23,7 +24,21 @@ type Step =
   | reload
   | glance_at_the_gut
 
-type Steps = List<Step> where it.size <= 12
+fn draw_steps(seed: u64) -> List<Step> {
+  var rng = random.new(seed), steps = List<Step>()
+  for _ in 0..25 {
+    length = Length.all[rng.below(Length.all.size)]
+
+    // Changes and Undo come up most often, so that a history builds up.
+    choices: List<Step> = [
+      :measure(length), :measure(length), :undo, :undo, :redo, :open_link(length), :start_over,
+      :reload, :glance_at_the_gut,
+    ]
+    steps.push(choices[rng.below(choices.size)])
+  }
+
+  steps
+}
 
 data Stage { shown: Length = :starting, saved: Length = :starting }
 
@@ -103,9 +118,9 @@ fn check_session(steps: [Step]) {
   }
 }
 
-test "only the player's own changes reach the saved plan and the best" (steps: Steps) {
+test "only the player's own changes reach the saved plan and the best" {
   set_time_limit(120s)
-  check_session(steps)
+  check_session(draw_steps(u64(each(0..8))))
 }
 
 test "a shared plan can be compared with one's own, changed, and given up again" {
