@@ -64,3 +64,13 @@ test "the help opens and closes" {
   tab.click("Back to the harbor")
   expect not tab.is_visible("The moorings")
 }
+
+test "starting over can still be undone after another tab has changed harbors" {
+  tab = open_tab("/")
+  tab.type(slider, "280")
+  tab.click("Start over")
+  open_tab("/").click(role(:tab, "The Gut"))
+  expect tab.is_enabled("Undo")
+  tab.click("Undo")
+  expect tab.value(slider) == "280"
+}
