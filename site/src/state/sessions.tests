@@ -23,6 +23,8 @@ type Step =
   | redo
   | reload
   | glance_at_the_gut
+  | other_tab_measures(Length)
+  | other_tab_works_in_the_gut(Length)
 
 fn draw_steps(seed: u64) -> List<Step> {
   var rng = random.new(seed), steps = List<Step>()
@@ -32,7 +34,7 @@ fn draw_steps(seed: u64) -> List<Step> {
     // Changes and Undo come up most often, so that a history builds up.
     choices: List<Step> = [
       :measure(length), :measure(length), :undo, :undo, :redo, :open_link(length), :start_over,
-      :reload, :glance_at_the_gut,
+      :reload, :glance_at_the_gut, :other_tab_measures(length), :other_tab_works_in_the_gut(length),
     ]
     steps.push(choices[rng.below(choices.size)])
   }
@@ -54,6 +56,10 @@ fn Model.change_to(edit self, length: Length) {
   @past.push(@now)
   @future.clear()
   @now = Stage { shown: length, saved: length }
+  @score(length)
+}
+
+fn Model.score(edit self, length: Length) {
   total = length.meters + other_chains
   if length.solves { @best = min(total, @best else total) }
 }
@@ -64,7 +70,22 @@ fn Model.reopen(edit self) {
   @future.clear()
 }
 
-fn take_step(step: Step, tab: BrowserTab, edit model: Model) {
+fn Model.look_at(edit self, length: Length) {
+  @reopen()
+  if length != @now.saved { @past.push(@now) }
+  @now.shown = length
+}
+
+// Undo mustn't erase the other tab's work, but it still leads back from a shared plan.
+fn Model.hear_of(edit self, length: Length) {
+  if length == @now.saved { return }
+  shown = if @now.shown == @now.saved { length } else { @now.shown }
+  @now.saved = length
+  @score(length)
+  @look_at(shown)
+}
+
+fn take_step(step: Step, tab: BrowserTab, other: BrowserTab, edit model: Model) {
   match step {
     :measure(length) => {
       tab.type(slider, "{length.meters}")
@@ -72,9 +93,7 @@ fn take_step(step: Step, tab: BrowserTab, edit model: Model) {
     }
     :open_link(length) => {
       tab.visit("/?plan=herring-sound_520.310.{length.meters}_750.290.100_580.130.50_760.470.20")
-      model.reopen()
-      if length != model.now.saved { model.past.push(model.now) }
-      model.now.shown = length
+      model.look_at(length)
     }
     :start_over => {
       tab.click("Start over")
@@ -97,6 +116,15 @@ fn take_step(step: Step, tab: BrowserTab, edit model: Model) {
       tab.click(css("[role=tab]", text: "Herring Sound"))
       model.reopen()
     }
+    :other_tab_measures(length) => {
+      other.type(slider, "{length.meters}")
+      model.hear_of(length)
+    }
+    :other_tab_works_in_the_gut(length) => {
+      other.click(css("[role=tab]", text: "The Gut"))
+      other.type("Chain of Old Tub", "{length.meters}")
+      other.click(css("[role=tab]", text: "Herring Sound"))
+    }
   }
 }
 
@@ -105,7 +133,7 @@ fn check_session(steps: [Step]) {
   (tab, other) = (open_tab("/"), open_tab("/"))
   var model = Model {}
   for step in steps {
-    take_step(step, tab, edit model)
+    take_step(step, tab, other, edit model)
     expect tab.value(slider) == "{model.now.shown.meters}"
     expect other.value(slider) == "{model.now.saved.meters}"
     expect tab.is_disabled("Undo") == model.past.is_empty()
@@ -118,7 +146,7 @@ fn check_session(steps: [Step]) {
   }
 }
 
-test "only the player's own changes reach the saved plan and the best" {
+test "the plan, the best and Undo are as the model has them, all through a session" {
   set_time_limit(120s)
   check_session(draw_steps(u64(each(0..8))))
 }
@@ -126,5 +154,11 @@ test "only the player's own changes reach the saved plan and the best" {
 test "a shared plan can be compared with one's own, changed, and given up again" {
   check_session([
     :measure(:short), :open_link(:enough), :undo, :redo, :measure(:ample), :undo, :reload,
+  ])
+}
+
+test "a shared plan stays on show while one's own is changed in another tab" {
+  check_session([
+    :open_link(:enough), :other_tab_measures(:short), :undo, :redo, :other_tab_measures(:enough),
   ])
 }
