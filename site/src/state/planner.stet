@@ -14,7 +14,10 @@ data Stage { kept: LawfulPlan, shared: LawfulPlan? = none }
 
 var history = undo.History<Stage>.new()
 
-live store = storage.slot("moorings", Progress(), on.outside_change: @history.clear())
+// The player's own plan as this tab's latest step left it. The history is good while that's saved.
+var last_kept: LawfulPlan? = none
+
+live store = storage.slot("moorings", Progress(), on.outside_change: hear_other_tab())
 
 // This is only read from storage as the page opens, so that two tabs can be in different harbors.
 var chosen_harbor: Size = harbors.find_where(it => it.id == @store.value.last_harbor) else 0
@@ -58,9 +61,21 @@ pub fn open_harbor(index: Size) {
 
 pub fn open_shared(plan: LawfulPlan) {
   open_harbor(plan.harbor_index)
+  show_shared(plan)
+}
+
+fn show_shared(plan: LawfulPlan) {
   if plan == @kept { return }
   @history.record(@stage)
+  @last_kept = @kept
   @shared = plan
+}
+
+// If another tab has changed this harbor's plan, undoing an earlier step would erase its work.
+fn hear_other_tab() {
+  if @last_kept == @kept { return }
+  @history.clear()
+  if @shared.take() is some(plan) { show_shared(plan) }
 }
 
 pub fn select(raft: Size) { @picked = raft }
@@ -104,5 +119,6 @@ fn adopt(chosen: LawfulPlan) {
 fn move_to(next: Stage) {
   @draft = none
   @shared = next.shared
+  @last_kept = next.kept
   @store.change(progress => progress.keep(next.kept))
 }
