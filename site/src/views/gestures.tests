@@ -36,3 +36,63 @@ test "Undo in the middle of a slider's drag leaves the change before it alone" {
   tab.pointer_up()
   expect tab.texts(css(".length")) == ["200 m", "100 m", "50 m", "90 m"]
 }
+
+type Handle = thumb | circle | anchor
+type Ending = let_go | brought_back | escape | undo
+
+// Points this many meters along the drag from where Kipper Row's handle starts.
+fn point_along(tab: BrowserTab, handle: Handle, meters: F64) {
+  match handle {
+    :thumb => point_on_slider(tab, 200.0 + meters)
+    :circle => tab.point_at(css("#chart"), 320.0 - meters, 310.0)
+    :anchor => tab.point_at(css("#chart"), 520.0 - meters, 310.0)
+  }
+}
+
+fn plan_on_show(tab: BrowserTab) -> (Text?, List<Text>) {
+  (tab.attribute("Anchor of Kipper Row", "transform"), tab.texts(css(".length")))
+}
+
+test "any drag makes one step or none, and leaves the saved plan on show" {
+  set_time_limit(120s)
+  (handle, ending) = (Handle.all[each(0..Handle.all.size)], Ending.all[each(0..Ending.all.size)])
+  tab = open_tab("/")
+  tab.resize(1440, 900)
+  tab.type("Chain of Rope Works", "30")
+  tab.click(css("li button", text: "Kipper Row"))
+  before = plan_on_show(tab)
+  point_along(tab, handle, 0.0)
+  tab.pointer_down()
+  point_along(tab, handle, 50.0)
+  dragged = plan_on_show(tab)
+  expect dragged != before
+  match ending {
+    :let_go => {}
+    :brought_back => point_along(tab, handle, 0.0)
+    :escape => tab.press("escape")
+    :undo => tab.press("ctrl+z")
+  }
+
+  tab.pointer_up()
+  if ending == :let_go {
+    expect plan_on_show(tab) == dragged
+    tab.click("Undo")
+  }
+
+  expect plan_on_show(tab) == before and tab.is_enabled("Undo")
+
+  // This is heard as another tab's save.
+  tab.store(:local, "moorings", `{}`)
+  expect tab.value("Chain of Rope Works") == "20"
+}
+
+test "a slider whose touch is interrupted leaves the saved plan on show" {
+  tab = open_tab("/")
+  tab.resize(1440, 900)
+  box = tab.bounding_box(slider)
+  tab.finger_down(slider, box.width * 0.63, box.height / 2.0)
+  tab.finger_move(slider, box.width * 0.2, box.height / 2.0)
+  expect tab.value(slider) != "200"
+  tab.cancel_touch()
+  expect plan_on_show(tab) == plan_on_show(open_tab("/"))
+}
