@@ -47,6 +47,7 @@ pub live selected: Size = @picked else @harbor.districts.find_where(it => not it
 pub live forecast = Outcome.of(@harbor, @moorings)
 pub live is_solved = are_all_content(@forecast.journeys)
 pub live records = @store.value.records
+pub live has_draft = @draft is not none
 pub live can_undo = @history.can_undo()
 pub live can_redo = @history.can_redo()
 
@@ -90,7 +91,10 @@ pub fn try_anchor(raft: Size, x: Int, y: Int) {
 
 fn try_mooring(raft: Size, mooring: Mooring) {
   @picked = raft
-  if @in_use.with_mooring(raft, mooring) is some(changed) { @draft = changed }
+  changed = @in_use.with_mooring(raft, mooring) else return
+
+  // A slider that's let go where it began sends no change event, so nothing would end its draft.
+  @draft = if changed == @settled { none } else { changed }
 }
 
 pub fn keep_draft() { adopt(@draft.take() else return) }

@@ -67,6 +67,7 @@ view RaftRow(raft: Size, district: District, aboard: Int) {
         value={@chain}
         on.input={planner.try_chain(raft, value)}
         on.change={planner.keep_draft()}
+        on.pointercancel={planner.discard_draft()}
       />
     }
     <span class="length">"{@chain} m"</span>
