@@ -62,3 +62,10 @@ test "looking at a friend's plan costs neither one's own plan nor one's best" {
   expect tab.value("Chain of Kipper Row") == "280"
   expect tab.texts(css(".par")) == ["Your best, 450 m of chain, is more than the pilot's 440 m."]
 }
+
+test "a link with a chain or an anchor that the controls couldn't set is turned away" {
+  mooring = each("520.310.258", "523.310.260", "520.311.260")
+  tab = open_tab("/?plan=herring-sound_{mooring}_750.290.100_580.130.50_760.470.20")
+  expect tab.is_visible("That link has no plan that can be moored.")
+  expect tab.texts(css(".length")) == ["200 m", "100 m", "50 m", "20 m"]
+}
