@@ -20,6 +20,9 @@ pub spec fn obeys_bylaws(harbor: Harbor, plan: [Mooring]) -> Bool {
   plan.size == harbor.districts.size and every raft in 0..plan.size {
     (district, mooring) = (harbor.districts[raft], plan[raft])
     is_off_the_shore(mooring.x, mooring.y)
+      and mooring.x % 10 == 0
+      and mooring.y % 10 == 0
+      and mooring.chain % 5 == 0
       and has_room(harbor, plan, raft, mooring.x, mooring.y)
       and (not district.is_fixed or mooring == district.start)
   }
