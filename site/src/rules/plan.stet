@@ -54,7 +54,7 @@ pub fn is_lawful(harbor: Harbor, plan: [Mooring]) -> Bool {
   plan.size.all_below(raft => {
     (district, mooring) = (harbor.districts[raft], plan[raft])
     if district.is_fixed and mooring != district.start { return false }
-    may_anchor(harbor, plan, raft, mooring.x, mooring.y)
+    mooring.chain % chain_step == 0 and may_anchor(harbor, plan, raft, mooring.x, mooring.y)
   })
 }
 
@@ -93,6 +93,8 @@ pub fn anchored_near(harbor: Harbor, plan: [Mooring], raft: Size, x: Int, y: Int
 
 fn may_anchor(harbor: Harbor, plan: [Mooring], raft: Int, x: Int, y: Int) -> Bool {
   is_offshore(x, y)
+    and x % grid == 0
+    and y % grid == 0
     and harbor.reserves.all(it => square(it.x - x, it.y - y) >= it.radius * it.radius)
     and plan.size.all_below(other => {
       other == raft

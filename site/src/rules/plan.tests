@@ -39,5 +39,9 @@ test "a plan that breaks a bylaw isn't lawful" {
   expect is_lawful(cove, starting_plan(cove))
   expect not is_lawful(cove, [office])
   expect not is_lawful(cove, [Mooring { ..office, chain: 25 }, homes])
-  expect not is_lawful(cove, [office, Mooring { ..homes, x: each(59, 479, 801, Int.max_value()) }])
+  expect not is_lawful(cove, [
+    office,
+    Mooring { ..homes, x: each(50, 59, 470, 479, 605, 801, 810, Int.max_value()) },
+  ])
+  expect not is_lawful(cove, [office, Mooring { ..homes, chain: 101 }])
 }

@@ -6,8 +6,8 @@ import ./harbors { harbors }
 import ./plan { Plan, anchored_near, is_lawful, starting_plan }
 
 // Rafts meet often near the pilot's plan, and players begin near the starting one. A scattered plan
-// has its anchors anywhere, even off the grid, as a link may. A huddled one packs them as tightly
-// as the bylaws allow, often against the shore.
+// has its anchors anywhere. A huddled one packs them as tightly as the bylaws allow, often against
+// the shore.
 pub type Spread = near_pilots | near_start | scattered | huddled
 
 pub fn sample_plan(harbor: Harbor, spread: Spread, seed: u64) -> Plan {
@@ -25,7 +25,7 @@ fn shaken(harbor: Harbor, take moorings: Plan, seed: u64) -> Plan {
     if district.is_fixed { continue }
     (x, y) = (moorings[raft].x + rng.below(81) - 40, moorings[raft].y + rng.below(81) - 40)
     moorings[raft] = anchored_near(harbor, moorings, raft, x, y)
-    moorings[raft].chain = (moorings[raft].chain + rng.below(81) - 40).clamp(20, 300)
+    moorings[raft].chain = (moorings[raft].chain + 5 * rng.below(17) - 40).clamp(20, 300)
   }
 
   moorings
@@ -36,7 +36,12 @@ fn scattered(harbor: Harbor, seed: u64) -> Plan {
   for _ in 0..400 {
     var changed = copy moorings
     raft = rng.below(moorings.size)
-    changed[raft] = Mooring { x: rng.below(1100), y: rng.below(620), chain: 20 + rng.below(281) }
+    changed[raft] = Mooring {
+      x: 10 * rng.below(110),
+      y: 10 * rng.below(62),
+      chain: 20 + 5 * rng.below(57),
+    }
+
     if is_lawful(harbor, changed) { moorings = changed }
   }
 

@@ -66,7 +66,14 @@ fn saved_with_kipper_row_at(x: Int) -> Text {
 
 test "a whole saved plan is used only if it's lawful, whether it comes by reload or from a tab" {
   tab = open_tab("/")
-  (x, chain) = each((570, "90"), (580, "200"), (59, "200"), (Int.max_value(), "200"))
+  (x, chain) = each(
+    (570, "90"),
+    (580, "200"),
+    (565, "200"),
+    (50, "200"),
+    (59, "200"),
+    (Int.max_value(), "200"),
+  )
   tab.store(:local, "moorings", saved_with_kipper_row_at(x))
   if each(true, false) { tab.reload() }
   expect tab.value("Chain of Kipper Row") == chain
