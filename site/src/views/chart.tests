@@ -83,6 +83,14 @@ test "the arrow keys move an anchor, and farther with Shift" {
   expect anchor_of(tab, "Tally House") == "translate(800 280)"
 }
 
+test "the arrow keys take an anchor past another, as a click can" {
+  tab = open_tab("/")
+  for (key, x) in [("shift+left", 700), ("left", 340), ("right", 700), ("shift+left", 300)] {
+    tab.press_in("Anchor of Tally House", key)
+    expect anchor_of(tab, "Tally House") == "translate({x} 290)"
+  }
+}
+
 test "a raft reaches each hour's mark at that hour" {
   tab = open_tab("/")
   mark = tab.attribute(css(".hour", text: "11"), "transform")
