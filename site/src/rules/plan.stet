@@ -91,6 +91,33 @@ pub fn anchored_near(harbor: Harbor, plan: [Mooring], raft: Size, x: Int, y: Int
   best
 }
 
+pub table Heading | across: Int | down: Int {
+  north | 0 | -1
+  east | 1 | 0
+  south | 0 | 1
+  west | -1 | 0
+}
+
+// The raft's mooring, with its anchor at the next lawful spot in this direction, if there is one.
+pub fn nudged(harbor: Harbor, plan: [Mooring], raft: Size, heading: Heading) -> Mooring {
+  spec from = plan[raft]
+  claim result.chain == from.chain
+  claim result == from or may_anchor(harbor, plan, raft, result.x, result.y)
+
+  // Whatever is in the way, the anchor moves toward each free spot ahead, and never passes one.
+  claim every steps in 1..110 {
+    (x, y) = (from.x + 10 * steps * heading.across, from.y + 10 * steps * heading.down)
+    if obeys_bylaws(harbor, plan) and is_off_the_shore(x, y) and has_room(harbor, plan, raft, x, y) {
+      result != from
+        and min(from.x, x) <= result.x <= max(from.x, x)
+        and min(from.y, y) <= result.y <= max(from.y, y)
+    }
+  }
+
+  mooring = plan[raft]
+  anchored_near(harbor, plan, raft, mooring.x + heading.across * grid, mooring.y + heading.down * grid)
+}
+
 fn may_anchor(harbor: Harbor, plan: [Mooring], raft: Int, x: Int, y: Int) -> Bool {
   is_offshore(x, y)
     and x % grid == 0

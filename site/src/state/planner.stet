@@ -5,7 +5,7 @@ import ../rules/drift { Chain, Mooring }
 import ../rules/harbors { harbors }
 import ../rules/lawful_plan { LawfulPlan }
 import ../rules/outcome { Outcome }
-import ../rules/plan { anchored_near }
+import ../rules/plan { Heading, anchored_near, nudged }
 import ../rules/progress { Progress }
 import ../rules/verdict { are_all_content }
 
@@ -87,6 +87,10 @@ pub fn try_chain(raft: Size, chain: Chain) {
 
 pub fn try_anchor(raft: Size, x: Int, y: Int) {
   try_mooring(raft, anchored_near(@harbor, @moorings, raft, x, y))
+}
+
+pub fn try_nudge(raft: Size, heading: Heading) {
+  try_mooring(raft, nudged(@harbor, @moorings, raft, heading))
 }
 
 fn try_mooring(raft: Size, mooring: Mooring) {

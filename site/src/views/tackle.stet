@@ -2,7 +2,7 @@
 import page
 import ../rules/clock { last_tick, ticks_per_hour, time_text }
 import ../rules/drift { Mooring, harbor_width }
-import ../rules/plan { anchor_spacing, grid }
+import ../rules/plan { Heading, anchor_spacing }
 import ../state/grip { Part }
 import ../state/planner
 import ../state/playback
@@ -28,18 +28,18 @@ pub fn grab(event: PointerEvent, raft: Size, part: Part) {
 }
 
 fn nudge(event: KeyEvent, raft: Size) {
-  (across, down) = match event.key {
-    "ArrowLeft" => (-1, 0)
-    "ArrowRight" => (1, 0)
-    "ArrowUp" => (0, -1)
-    "ArrowDown" => (0, 1)
+  heading: Heading = match event.key {
+    "ArrowLeft" => :west
+    "ArrowRight" => :east
+    "ArrowUp" => :north
+    "ArrowDown" => :south
     else => return
   }
 
   event.prevent_default()
-  stride = if event.shift { 5 * grid } else { grid }
-  mooring = planner.moorings[raft]
-  planner.try_anchor(raft, mooring.x + across * stride, mooring.y + down * stride)
+  steps = if event.shift { 5 } else { 1 }
+  for _ in 0..steps { planner.try_nudge(raft, heading) }
+
   planner.keep_draft()
 }
 
