@@ -115,7 +115,12 @@ pub fn nudged(harbor: Harbor, plan: [Mooring], raft: Size, heading: Heading) -> 
   }
 
   mooring = plan[raft]
-  anchored_near(harbor, plan, raft, mooring.x + heading.across * grid, mooring.y + heading.down * grid)
+  for step in 1..harbor_width / grid {
+    (x, y) = (mooring.x + grid * step * heading.across, mooring.y + grid * step * heading.down)
+    if may_anchor(harbor, plan, raft, x, y) { return Mooring { ..mooring, x, y } }
+  }
+
+  mooring
 }
 
 fn may_anchor(harbor: Harbor, plan: [Mooring], raft: Int, x: Int, y: Int) -> Bool {

@@ -39,7 +39,10 @@ pub view Help() {
           "four in the morning, they sleep where they are. Press a name to read that person's diary."
         </p>
         <h3>"The keys"</h3>
-        <p>"The arrows move an anchor that has the focus, and Escape gives up a drag."</p>
+        <p>
+          "The arrows move an anchor that has the focus, over anything in its way, and farther with "
+          "Shift. Escape gives up a drag."
+        </p>
         <shortcuts.Sheet commands={commands}/>
         <button class="primary" on.click={@is_open = false}>"Back to the harbor"</button>
       </article>
