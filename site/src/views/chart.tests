@@ -91,6 +91,12 @@ test "the arrow keys take an anchor past another, as a click can" {
   }
 }
 
+test "the browser's own shortcuts, such as Alt+Left for Back, don't move an anchor" {
+  tab = open_tab("/")
+  tab.press_in("Anchor of Tally House", each("alt+left", "meta+right", "ctrl+shift+up"))
+  expect anchor_of(tab, "Tally House") == "translate(750 290)"
+}
+
 test "a raft reaches each hour's mark at that hour" {
   tab = open_tab("/")
   mark = tab.attribute(css(".hour", text: "11"), "transform")
