@@ -81,6 +81,9 @@ test "the arrow keys move an anchor, and farther with Shift" {
   tab.press_in("Anchor of Tally House", "up")
   tab.press_in("Anchor of Tally House", "shift+right")
   expect anchor_of(tab, "Tally House") == "translate(800 280)"
+  for key in ["shift+up", "shift+up", "shift+down", "down"] { tab.press(key) }
+
+  expect anchor_of(tab, "Tally House") == "translate(800 240)"
 }
 
 test "the arrow keys take an anchor past another, as a click can" {

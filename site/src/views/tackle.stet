@@ -1,5 +1,6 @@
 // The parts of the chart that the player handles: the anchors, and the circle that a chain allows.
 import page
+import widgets/shortcuts
 import ../rules/clock { last_tick, ticks_per_hour, time_text }
 import ../rules/drift { Mooring, harbor_width }
 import ../rules/plan { Heading, anchor_spacing }
@@ -28,11 +29,12 @@ pub fn grab(event: PointerEvent, raft: Size, part: Part) {
 }
 
 fn nudge(event: KeyEvent, raft: Size) {
-  heading: Heading = match event.key {
-    "ArrowLeft" => :west
-    "ArrowRight" => :east
-    "ArrowUp" => :north
-    "ArrowDown" => :south
+  keys = shortcuts.keys_of(event) else return
+  heading: Heading = match keys {
+    "left" | "shift+left" => :west
+    "right" | "shift+right" => :east
+    "up" | "shift+up" => :north
+    "down" | "shift+down" => :south
     else => return
   }
 
