@@ -63,6 +63,21 @@ test "those who are stranded snore on the chart, from midnight until they wake" 
   }
 }
 
+// Bea reaches the Bilge Rat at tick 252, has her pint until 264, and then has no way home.
+test "someone who's still out after midnight isn't drawn asleep until they're done" {
+  tab = open_tab(
+    "/?plan=grand-roads_280.430.180_130.330.180_300.250.180_150.150.180_480.240.300_430.530.300"
+      + "_570.410.300_130.530.180"
+  )
+  for (tick, is_asleep) in [(240, false), (263, false), (264, true)] {
+    tab.type("Time", "{tick}")
+    expect tab.has_text(css(".person:has(.snore)"), "B") == is_asleep
+  }
+
+  // The first resident's moon is set 10 to the right of where their sleep begins.
+  expect tab.count(css("[data-name=Bea] .moon[d^='M 660 ']")) == 1
+}
+
 test "dragging along the threads sets the time" {
   tab = open_tab("/")
   tab.resize(1440, 1000)
