@@ -32,3 +32,21 @@ test "each day is counted by itself" {
   expect good_days([both, clerk([60, 240, 340]), clerk([])]) == 3
   expect are_all_content([both]) and not are_all_content([both, clerk([60, 240, 340])])
 }
+
+test "a resident is asleep just when it's night, and they're stuck with nothing left to do" {
+  (day, hours) = (each(Day.monday, Day.tuesday), each(1, 3))
+  pint = Errand { purpose: :tavern, raft: 1, due_hour: 21, hours }
+  resident = Resident { name: "Bea", trade: "admiral", home: 0, errands: [pint] }
+  has_way_home = each(true, false)
+  for arrival in day.at(20)..=day.at(25) by 5 {
+    var touching = List.filled(576, List<Pair>())
+    touching[arrival - 1].push((0, 1))
+    if has_way_home { touching[day.end() - 1].push((0, 1)) }
+    journey = Journey.of(resident, Logbook { raft_count: 2, touching })
+    for tick in day.at(6)..=day.end() {
+      is_stuck = journey.places[tick..=day.end()].all(raft => raft == 1)
+      is_busy = tick < arrival + hours * 12
+      expect is_sleeping_out(journey, tick) == (tick >= day.at(24) and is_stuck and not is_busy)
+    }
+  }
+}
