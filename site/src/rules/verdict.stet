@@ -97,10 +97,17 @@ pub fn are_all_content(journeys: [Journey]) -> Bool {
   good_days(journeys) == Day.all.size * journeys.size
 }
 
+// When a stranded resident turns in: at midnight, or after their last errand if that ends later.
+pub fn bedtime(journey: Journey, day: Day) -> Int {
+  way_home =
+    journey.trips.last_where(trip => trip.day == day) else panic("each day has a trip home")
+  max(day.at(bedtime_hour), way_home.start)
+}
+
 // Whether this is a night, from bedtime to waking, that the resident has to spend away from home.
 pub fn is_sleeping_out(journey: Journey, tick: Int) -> Bool {
   Day.all.any(day => {
-    day.at(bedtime_hour) <= tick < day.at(24 + waking_hour)
+    bedtime(journey, day) <= tick < day.at(24 + waking_hour)
       and Verdict.of(journey, day) is :stranded(_)
   })
 }

@@ -2,7 +2,7 @@
 import ../rules/clock { Day, last_tick, ticks_per_hour, time_text }
 import ../rules/journey { Journey }
 import ../rules/resident { bedtime_hour, waking_hour }
-import ../rules/verdict { Verdict, lateness }
+import ../rules/verdict { Verdict, bedtime, lateness }
 import ../state/following
 import ../state/planner
 import ../state/playback
@@ -154,7 +154,8 @@ view Thread(index: Size, journey: Journey) {
     for day in Day.all {
       if Verdict.of(journey, day) is :stranded(raft) {
         // Several people may share a floor, so their moons are spread through the night.
-        <Moon x={x_of(day.at(bedtime_hour)) + 10 + 15 * (index % 6)} y={@layout.y_of(raft, index)}/>
+        spread = x_of(day.at(bedtime_hour)) + 15 * (index % 6)
+        <Moon x={max(spread, x_of(bedtime(journey, day))) + 10} y={@layout.y_of(raft, index)}/>
       }
     }
   </g>

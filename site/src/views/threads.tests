@@ -69,9 +69,9 @@ test "someone who's still out after midnight isn't drawn asleep until they're do
     "/?plan=grand-roads_280.430.180_130.330.180_300.250.180_150.150.180_480.240.300_430.530.300"
       + "_570.410.300_130.530.180"
   )
-  for (tick, is_asleep) in [(240, false), (263, false), (264, true)] {
+  for (tick, snores) in [(240, 0), (263, 0), (264, 1)] {
     tab.type("Time", "{tick}")
-    expect tab.has_text(css(".person:has(.snore)"), "B") == is_asleep
+    expect tab.count(css(".person:has(.snore)"), showing: "B") == snores
   }
 
   // The first resident's moon is set 10 to the right of where their sleep begins.
