@@ -11,6 +11,23 @@ beat.
 
 It's written in Stet, whose pages are experimental. This one has only been tried in Chromium.
 
+## Questions for the owner
+
+The spec doesn't settle these.
+
+1. **Should the plan that earned a best be kept?** Only its length is. A player who goes on trying
+   things, and then reloads, can't get that plan back, and a stored best can't be checked. Keeping
+   it would take a new saved field and a button, and the bests that are saved now have no plan.
+2. **Should jammed rafts close up until they touch?** They stop where they last were, so in about
+   one sample plan in a hundred, a raft is held with open water all round it, and nobody can cross.
+   In `?plan=two-parishes_1040.60.180_860.60.300_1040.240.300_860.240.300_950.400.300_700.150.300`,
+   the Puffin lies 5 m short of Nether Wrack from 14:45 to 17:30 on Monday. Changing that would
+   unsolve some plans that are solved today.
+3. **Should errands have opening hours?** They only have an hour that they're due by. As Grand Roads
+   starts out, Hugo has his evening pint at 06:00 on Tuesday, and it counts.
+4. **Should the pilot only mark spots that are free?** In the last three harbors, some marks are too
+   near an anchor that hasn't been moved yet, and an anchor that's dropped there lands elsewhere.
+
 ## How to use it
 
 - **Drop an anchor** by dragging it or its raft, by clicking the water, or with the arrow keys.
@@ -19,13 +36,15 @@ It's written in Stet, whose pages are experimental. This one has only been tried
 - **Read the report,** which follows every change. Each journey is a thread through time, the
   Gazette names those left sleeping at the office, and pressing a name opens that person's diary.
 - **Ask the pilot** if you're stuck. Plans are saved in the browser.
+- **Undo** lasts until you reload or leave the harbor, or another tab changes that harbor's plan.
 - **Share a plan** as a link. Opening one leaves your own plan and your best alone. Once you change
   it, it's saved in place of yours.
 
 ## The rules
 
 Time passes in ticks of five minutes, and a day runs from 04:00 to 04:00. Residents don't plan
-ahead, so they'll go to work with no way back. Chains don't tangle.
+ahead, so they'll go to work with no way back, and nobody crosses between 04:00 and 06:00. Chains
+don't tangle.
 
 ### Proved
 
@@ -64,7 +83,8 @@ These are only tested:
 
 As a second check, arrivals and verdicts are compared with a plain model, and decks are measured
 against each other and the shore. That's done on 250 fixed plans and on generated ones: near the
-pilot's, near the starting one, scattered over the harbor, and huddled together.
+pilot's, near the starting one, scattered over the harbor, and huddled together. Sessions of edits,
+links, Undo and reloads in two tabs are compared with a model of what's shown and what's saved.
 
 These are checked, and not proved:
 

@@ -1,4 +1,4 @@
-// Generated sessions in the first harbor, checked against a plain model of what's on show, what's
+// Sessions in the first harbor, checked against a plain model of what's on show, what's
 // saved and what can be undone. A plan is known by Kipper Row's chain.
 import random
 import test_tabs { BrowserTab, css, open_tab, role }
