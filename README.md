@@ -62,7 +62,7 @@ don't tangle.
 | Each resident is in one notice a day. Those listed as sleeping out are exactly those who aren't home at 04:00, each with the raft that they're on. | verdict, report |
 | The headline names the sleepers, or counts them if there are over three. It says that all is well exactly when the harbor is solved. | report |
 | A plan is lawful exactly when it moors every district, its anchors are on the 10 m grid, 180 m apart, 60 m from the shore and outside the reserves, its chains go in steps of 5 m, and no fixed mooring has changed. A movable anchor that's dropped on a lawful spot lands there. | plan |
-| A step of an arrow key takes an anchor to the next free spot in that direction, over anything in the way. | plan |
+| If there's a free spot in an arrow's direction, a step takes a movable anchor to the nearest one, over anything in the way. | plan |
 | The plan in use is lawful after any edit, Undo, link or reload, since its type can hold no other. | lawful_plan |
 | The text that's written for a link reads back as the same harbor and plan. | link |
 | Keeping a plan sets a best length only if the plan solves that harbor, and then the best is the lesser of its chain and the old best. Other harbors are left alone. | progress |
