@@ -92,10 +92,10 @@ pub fn anchored_near(harbor: Harbor, plan: [Mooring], raft: Size, x: Int, y: Int
 }
 
 pub table Heading | across: Int | down: Int {
-  north | 0 | -1
-  east | 1 | 0
-  south | 0 | 1
-  west | -1 | 0
+  north           | 0           | -1
+  east            | 1           | 0
+  south           | 0           | 1
+  west            | -1          | 0
 }
 
 // The raft's mooring, with its anchor at the next lawful spot in this direction, if there is one.
@@ -107,7 +107,9 @@ pub fn nudged(harbor: Harbor, plan: [Mooring], raft: Size, heading: Heading) -> 
   // Whatever is in the way, the anchor moves toward each free spot ahead, and never passes one.
   claim every steps in 1..110 {
     (x, y) = (from.x + 10 * steps * heading.across, from.y + 10 * steps * heading.down)
-    if obeys_bylaws(harbor, plan) and is_off_the_shore(x, y) and has_room(harbor, plan, raft, x, y) {
+    if obeys_bylaws(harbor, plan)
+        and is_off_the_shore(x, y)
+        and has_room(harbor, plan, raft, x, y) {
       result != from
         and min(from.x, x) <= result.x <= max(from.x, x)
         and min(from.y, y) <= result.y <= max(from.y, y)
