@@ -11,23 +11,6 @@ beat.
 
 It's written in Stet, whose pages are experimental. This one has only been tried in Chromium.
 
-## Questions for the owner
-
-The spec doesn't settle these.
-
-1. **Should the plan that earned a best be kept?** Only its length is. A player who goes on trying
-   things, and then reloads, can't get that plan back, and a stored best can't be checked. Keeping
-   it would take a new saved field and a button, and the bests that are saved now have no plan.
-2. **Should jammed rafts close up until they touch?** They stop where they last were, so in about
-   one sample plan in a hundred, a raft is held with open water all round it, and nobody can cross.
-   In `?plan=two-parishes_1040.60.180_860.60.300_1040.240.300_860.240.300_950.400.300_700.150.300`,
-   the Puffin lies 5 m short of Nether Wrack from 14:45 to 17:30 on Monday. Changing that would
-   unsolve some plans that are solved today.
-3. **Should errands have opening hours?** They only have an hour that they're due by. As Grand Roads
-   starts out, Hugo has his evening pint at 06:00 on Tuesday, and it counts.
-4. **Should the pilot only mark spots that are free?** In the last three harbors, some marks are too
-   near an anchor that hasn't been moved yet, and an anchor that's dropped there lands elsewhere.
-
 ## How to use it
 
 - **Drop an anchor** by dragging it or its raft, by clicking the water, or with the arrow keys.
@@ -45,6 +28,14 @@ The spec doesn't settle these.
 Time passes in ticks of five minutes, and a day runs from 04:00 to 04:00. Residents don't plan
 ahead, so they'll go to work with no way back, and nobody crosses between 04:00 and 06:00. Chains
 don't tangle.
+
+- **Jammed rafts stay where they stop,** even with open water between them, so that solved plans stay
+  solved.
+- **Errands have no opening hours,** only an hour that they're due by. An evening pint counts at 06:00.
+- **The Gazette** gives all who had a good day one line, after any bad news. The roll call has their
+  times.
+- **On the chart,** an hour's mark is left out if it would overlap an earlier one, and the rafts'
+  names can be read on a phone.
 
 ### Proved
 
