@@ -6,6 +6,7 @@ import test_tabs { BrowserTab, css, open_tab, role }
 with test_tabs
 
 const slider = "Chain of Kipper Row"
+const back = "Back to my best"
 const other_chains = 170
 
 table Length | meters: Int | solves: Bool {
@@ -19,11 +20,13 @@ type Step =
   | measure(Length)
   | open_link(Length)
   | start_over
+  | back_to_best
   | undo
   | redo
   | reload
   | glance_at_the_gut
   | other_tab_measures(Length)
+  | other_tab_goes_back_to_best
   | other_tab_works_in_the_gut(Length)
 
 fn draw_steps(seed: u64) -> List<Step> {
@@ -35,6 +38,7 @@ fn draw_steps(seed: u64) -> List<Step> {
     choices: List<Step> = [
       :measure(length), :measure(length), :undo, :undo, :redo, :open_link(length), :start_over,
       :reload, :glance_at_the_gut, :other_tab_measures(length), :other_tab_works_in_the_gut(length),
+      :back_to_best, :back_to_best, :other_tab_goes_back_to_best,
     ]
     steps.push(choices[rng.below(choices.size)])
   }
@@ -48,11 +52,16 @@ data Model {
   now: Stage = Stage {},
   past: List<Stage> = [],
   future: List<Stage> = [],
-  best: Int? = none,
+  best: Length? = none,
 }
 
 fn Model.change_to(edit self, length: Length) {
-  if length == @now.shown { return }
+  if length != @now.shown { @make_own(length) }
+}
+
+fn Model.is_at_best(self) -> Bool { @best == @now.shown and @best == @now.saved }
+
+fn Model.make_own(edit self, length: Length) {
   @past.push(@now)
   @future.clear()
   @now = Stage { shown: length, saved: length }
@@ -60,8 +69,7 @@ fn Model.change_to(edit self, length: Length) {
 }
 
 fn Model.score(edit self, length: Length) {
-  total = length.meters + other_chains
-  if length.solves { @best = min(total, @best else total) }
+  if length.solves and length.meters <= (@best else length).meters { @best = length }
 }
 
 fn Model.reopen(edit self) {
@@ -99,6 +107,10 @@ fn take_step(step: Step, tab: BrowserTab, other: BrowserTab, edit model: Model) 
       tab.click("Start over")
       model.change_to(:starting)
     }
+    :back_to_best => if model.best is some(best) and not model.is_at_best() {
+      tab.click(back)
+      model.make_own(best)
+    }
     :undo => {
       tab.press("ctrl+z")
       if model.past.pop() is some(stage) { model.future.push(replace(edit model.now, stage)) }
@@ -120,6 +132,10 @@ fn take_step(step: Step, tab: BrowserTab, other: BrowserTab, edit model: Model) 
       other.type(slider, "{length.meters}")
       model.hear_of(length)
     }
+    :other_tab_goes_back_to_best => if model.best is some(best) and best != model.now.saved {
+      other.click(back)
+      model.hear_of(best)
+    }
     :other_tab_works_in_the_gut(length) => {
       other.click(css("[role=tab]", text: "The Gut"))
       other.type("Chain of Old Tub", "{length.meters}")
@@ -139,9 +155,11 @@ fn check_session(steps: [Step]) {
     expect tab.is_disabled("Undo") == model.past.is_empty()
     expect tab.is_disabled("Redo") == model.future.is_empty()
     if model.best is some(best) {
-      expect tab.has_text(css(".par"), "Your best, {best} m of chain")
+      expect tab.has_text(css(".par"), "Your best, {best.meters + other_chains} m of chain")
+      expect tab.is_disabled(back) == model.is_at_best()
+      expect other.is_disabled(back) == (best == model.now.saved)
     } else {
-      expect tab.count(css(".par")) == 0
+      expect tab.count(css(".par")) == 0 and not tab.is_visible(back)
     }
   }
 }
@@ -160,5 +178,18 @@ test "a shared plan can be compared with one's own, changed, and given up again"
 test "a shared plan stays on show while one's own is changed in another tab" {
   check_session([
     :open_link(:enough), :other_tab_measures(:short), :undo, :redo, :other_tab_measures(:enough),
+  ])
+}
+
+test "the best can be had back from under any link, even one to that same plan" {
+  (own, linked) = (each(Length.short, Length.ample), each(Length.enough, Length.ample))
+  check_session([
+    :measure(:ample),
+    :measure(own),
+    :open_link(linked),
+    :back_to_best,
+    :undo,
+    :redo,
+    :reload,
   ])
 }
