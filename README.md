@@ -19,6 +19,8 @@ It's written in Stet, whose pages are experimental. This one has only been tried
 - **Read the report,** which follows every change. Each journey is a thread through time, the
   Gazette names those left sleeping at the office, and pressing a name opens that person's diary.
 - **Ask the pilot** if you're stuck. Plans are saved in the browser.
+- **Back to my best** makes the plan that earned your best yours again, as one step. Each harbor
+  keeps its own. On a tie the earlier plan stays, and Start over leaves it alone.
 - **Undo** lasts until you reload or leave the harbor, or another tab changes that harbor's plan.
 - **Share a plan** as a link. Opening one leaves your own plan and your best alone. Once you change
   it, it's saved in place of yours.
@@ -56,7 +58,8 @@ don't tangle.
 | If there's a free spot in an arrow's direction, a step takes a movable anchor to the nearest one, over anything in the way. | plan |
 | The plan in use is lawful after any edit, Undo, link or reload, since its type can hold no other. | lawful_plan |
 | The text that's written for a link reads back as the same harbor and plan. | link |
-| Keeping a plan sets a best length only if the plan solves that harbor, and then the best is the lesser of its chain and the old best. Other harbors are left alone. | progress |
+| A best's plan is lawful, solves its harbor, and uses exactly the best's length of chain. A stored one counts exactly when it's lawful and solves its harbor, and otherwise that harbor has no best. | best |
+| A plan that's kept becomes the best exactly when it solves its harbor and there's no best yet, or it uses less chain, or it matches a best that has no plan. Other harbors are left alone. No change to the saved progress loses a best or makes it worse. | progress |
 
 ### Where the proofs stop
 
@@ -69,13 +72,14 @@ These are only tested:
 - **Where an anchor lands** if it's dropped off the grid or on an unlawful spot.
 - **That each harbor can be solved,** and that it doesn't start out solved.
 - **All that the page shows and does.** That includes the drawings, passing the plan in use to the
-  rules, which plan Undo brings back, when a plan is kept, and the way that a link's text gets
-  through the address and a plan through storage.
+  rules, which plan Undo brings back, when a plan is kept, that "Back to my best" uses the best's
+  plan, and the way that a link's text gets through the address and a plan through storage.
 
 As a second check, arrivals and verdicts are compared with a plain model, and decks are measured
 against each other and the shore. That's done on 250 fixed plans and on generated ones: near the
 pilot's, near the starting one, scattered over the harbor, and huddled together. Sessions of edits,
-links, Undo and reloads in two tabs are compared with a model of what's shown and what's saved.
+links, Undo, going back to the best and reloads in two tabs are compared with a model of what's shown
+and what's saved.
 
 These are checked, and not proved:
 
@@ -84,8 +88,10 @@ These are checked, and not proved:
 - **Indexes, sums and `require` lines** that the compiler can't prove are checked at run time. The
   claims are about calls that return, and none says that the page never panics.
 
-**A best length that's read from storage is taken on trust,** since the plan that earned it isn't
-kept. Someone who edits their browser's storage can give themselves any score.
+**A best that was saved with no plan is taken on trust,** since earlier versions of the page kept only
+the length. It stands, without "Back to my best", until you keep a solving plan that matches or beats
+it. So someone who edits their browser's storage can still give themselves any score. If a tab that's
+still running an earlier version saves, the bests keep their lengths but lose their plans.
 
 ## The code
 

@@ -46,10 +46,16 @@ pub live selected: Size = @picked else @harbor.districts.find_where(it => not it
 
 pub live forecast = Outcome.of(@harbor, @moorings)
 pub live is_solved = are_all_content(@forecast.journeys)
-pub live records = @store.value.records
 pub live has_draft = @draft is not none
 pub live can_undo = @history.can_undo()
 pub live can_redo = @history.can_redo()
+
+// Checking a best takes a run of the tides. In two steps, that's only done when one has changed.
+live saved_bests = List.filled_by(harbors.size, index => @store.value.saved_best(index))
+pub live bests = @saved_bests.map(saved => saved.checked())
+
+live best_plan = @bests[@harbor_index]?.plan
+pub live is_at_best = @shared is none and @draft is none and @best_plan == @kept
 
 pub fn open_harbor(index: Size) {
   @chosen_harbor = index
@@ -57,7 +63,7 @@ pub fn open_harbor(index: Size) {
   @draft = none
   @picked = none
   @history.clear()
-  @store.change(progress => progress.last_harbor = harbors[index].id)
+  @store.change(progress => progress.visit(index))
 }
 
 pub fn open_shared(plan: LawfulPlan) {
@@ -107,6 +113,11 @@ pub fn discard_draft() { @draft = none }
 
 pub fn start_over() { adopt(LawfulPlan.starting(@harbor_index)) }
 
+pub fn go_back_to_best() {
+  discard_draft()
+  if @best_plan is some(plan) and not @is_at_best { make_own(plan) }
+}
+
 pub fn step_back() {
   var current = copy @stage
   if @history.undo(edit current) { move_to(current) }
@@ -117,9 +128,12 @@ pub fn step_forward() {
   if @history.redo(edit current) { move_to(current) }
 }
 
-// Changes the whole plan, as one step that can be undone.
 fn adopt(chosen: LawfulPlan) {
-  if chosen == @settled { return }
+  if chosen != @settled { make_own(chosen) }
+}
+
+// Changes the whole plan, as one step that can be undone.
+fn make_own(chosen: LawfulPlan) {
   @history.record(@stage)
   move_to(Stage { kept: chosen })
 }

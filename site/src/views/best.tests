@@ -1,9 +1,13 @@
-import test_tabs { css, open_tab }
+import json
+import test_tabs { BrowserTab, css, open_tab }
+import ../rules/harbors { harbors }
+import ../rules/plan { starting_plan }
 
 with test_tabs
 
 const slider = "Chain of Kipper Row"
 const back = "Back to my best"
+const ticked = css("[role=tab]:has(.medal)")
 
 test "the best plan comes back after a reload, as one step that's saved" {
   tab = open_tab("/")
@@ -19,5 +23,115 @@ test "the best plan comes back after a reload, as one step that's saved" {
   expect tab.value(slider) == "240" and tab.is_enabled(back)
   tab.click("Redo")
   tab.reload()
+  expect tab.value(slider) == "255"
+}
+
+test "on a tie the earlier plan stays, and Start over leaves it alone" {
+  tab = open_tab("/")
+  for chain in ["270", "275"] { tab.type(slider, chain) }
+
+  tab.type("Chain of Tally House", "95")
+  expect tab.texts(css(".days, .spent")) == ["12 of 12 good days", "440 m of chain"]
+  tab.click("Start over")
+  tab.click(back)
+  expect tab.texts(css(".length")) == ["270 m", "100 m", "50 m", "20 m"]
+}
+
+test "going back from a better plan in a link, and undoing that, sets no best" {
+  tab = open_tab("/")
+  tab.type(slider, "270")
+  tab.visit("/?plan=herring-sound_520.310.255_750.290.100_580.130.50_760.470.20")
+  expect tab.has_text(css(".par"), "Your best, 440 m of chain")
+  tab.click(back)
+  expect tab.value(slider) == "270"
+  tab.click("Undo")
+  expect tab.value(slider) == "255" and tab.has_text(css(".par"), "Your best, 440 m of chain")
+}
+
+test "going back gives up a drag, and the keys still undo it once the button is disabled" {
+  tab = open_tab("/")
+  tab.resize(1440, 900)
+  for chain in ["255", "240"] { tab.type(slider, chain) }
+
+  tab.finger_down(css("#chart"), 520.0, 310.0)
+  tab.finger_move(css("#chart"), 400.0, 310.0)
+  tab.press_in(back, "enter")
+  tab.finger_move(css("#chart"), 300.0, 310.0)
+  tab.finger_up()
+  expect tab.is_disabled(back)
+  tab.press("ctrl+z")
+  expect tab.value(slider) == "240"
+  expect tab.attribute("Anchor of Kipper Row", "transform") == "translate(520 310)"
+}
+
+// Herring Sound's plan as it's saved, with this chain on Kipper Row.
+fn saved_plan(chain: Int) -> Text {
+  others = `{"x":750,"y":290,"chain":100},{"x":580,"y":130,"chain":50},{"x":760,"y":470,"chain":20}`
+  `[{"x":520,"y":310,"chain":` + "{chain}},{others}]"
+}
+
+fn open_with_saved(fields: Str) -> BrowserTab {
+  tab = open_tab("/")
+  tab.store(:local, "moorings", `{"plans":{"herring-sound":` + "{saved_plan(240)}},{fields}}")
+  tab.reload()
+  tab
+}
+
+test "a best that was saved with no plan stands until a plan matches or beats it" {
+  record = each(425, 430)
+  tab = open_with_saved(`"last_harbor":"","records":{"herring-sound":` + "{record}}")
+  expect tab.value(slider) == "240" and tab.texts(ticked) == ["Herring Sound"]
+  expect tab.has_text(css(".par"), "Your best, {record} m of chain") and not tab.is_visible(back)
+  tab.type(slider, "270")
+  expect tab.has_text(css(".par"), "Your best, {record} m of chain") and not tab.is_visible(back)
+  for chain in ["255", "240"] { tab.type(slider, chain) }
+
+  tab.click(back)
+  expect tab.value(slider) == "255" and tab.has_text(css(".par"), "Your best, 425 m of chain")
+}
+
+// The Gut's best is the pilot's plan, and both lengths are false.
+fn open_with_best_plan(plan: Str) -> BrowserTab {
+  open_with_saved(
+    `"records":{"herring-sound":5,"the-gut":5},"best_plans":{"herring-sound":`
+      + plan
+      + `,"the-gut":`
+      + json.encode(harbors[1].pilots_plan)
+      + "}"
+  )
+}
+
+test "a saved best counts only if its plan is lawful and solves the harbor" {
+  tab = open_with_best_plan(
+    each(
+      json.encode(starting_plan(harbors[0])),
+      json.encode(harbors[1].pilots_plan),
+      saved_plan(258),
+      saved_plan(9000),
+      "[]",
+      "null",
+      `"flotsam"`,
+    )
+  )
+  expect tab.value(slider) == "240" and tab.texts(ticked) == ["The Gut"]
+  expect tab.count(css(".par")) == 0 and not tab.is_visible(back)
+
+  // Nor does it keep out a real best.
+  tab.type(slider, "280")
+  expect tab.has_text(css(".par"), "Your best, 450 m of chain")
+  tab.click(css("[role=tab]", text: "The Gut"))
+  expect tab.has_text(css(".par"), "Your best, 550 m of chain")
+  tab.click(back)
+  expect tab.texts(css(".days, .spent")) == ["12 of 12 good days", "550 m of chain"]
+}
+
+test "a tab that hasn't yet heard of another's best doesn't save over it" {
+  other = open_tab("/", browser: "other")
+  other.type(slider, "255")
+  tab = open_tab("/")
+  tab.store(:local, "moorings", other.stored(:local, "moorings"), is_heard: false)
+  tab.type(slider, "280")
+  tab.reload()
+  tab.click(back)
   expect tab.value(slider) == "255"
 }

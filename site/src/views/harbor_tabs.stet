@@ -23,7 +23,7 @@ pub view HarborTabs() {
   >
     view label(index) {
       {harbors[index].name}
-      if planner.records.has(harbors[index].id) {
+      if planner.bests[index] is not none {
         <span class="medal" role="img" aria-label="solved"><Icon name={icons.check}/></span>
       }
     }

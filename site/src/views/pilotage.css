@@ -11,7 +11,7 @@ text {
 }
 
 .onward { border-color: transparent; background: var(--good); color: #fff }
-.par { color: var(--faded-ink); font-size: 0.85rem }
+.par { flex: 1; color: var(--faded-ink); font-size: 0.85rem }
 
 @media (width < 600px) {
   .mark > * { scale: 1.8 }
