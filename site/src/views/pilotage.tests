@@ -1,4 +1,4 @@
-import test_tabs { css, open_tab, role }
+import test_tabs { BrowserTab, css, open_tab, role }
 
 with test_tabs
 
@@ -17,6 +17,37 @@ test "following the pilot's marks solves a harbor" {
   }
 
   expect tab.texts(css(".days")) == ["12 of 12 good days"] and tab.count(css(".mark")) == 0
+}
+
+// Where the mark or the anchor is on the chart.
+fn spot_of(tab: BrowserTab, target: Str) -> (F64, F64) {
+  placing = tab.attribute(target, "transform") else panic("it has a place")
+  numbers = placing.replace("translate(", "").replace(")", "")
+  [x, y] = numbers.words().list().filter_map(it => it.to_float()) else panic("it has two numbers")
+  (x, y)
+}
+
+// Drags the raft's anchor to its mark, and returns whether it landed there.
+fn drop_on_mark(tab: BrowserTab, name: Str) -> Bool {
+  (from, to) = (spot_of(tab, "Anchor of {name}"), spot_of(tab, css(".mark", showing: "{name}, ")))
+  tab.point_at(css("#chart"), from.0, from.1)
+  tab.pointer_down()
+  tab.point_at(css("#chart"), to.0, to.1)
+  tab.pointer_up()
+  spot_of(tab, "Anchor of {name}") == to
+}
+
+fn open_harbor(name: Str) -> BrowserTab {
+  tab = open_tab("/")
+  tab.resize(1440, 900)
+  tab.click(role(:tab, name))
+  tab
+}
+
+test "the pilot's first advice in Eelgrass Bay can be followed" {
+  tab = open_harbor("Eelgrass Bay")
+  tab.click("Ask the pilot")
+  expect drop_on_mark(tab, tab.texts(css(".raft.chosen"))[0])
 }
 
 test "the pilot runs out of advice, and keeps it to its own harbor" {
