@@ -1,4 +1,5 @@
 // The harbor pilot knows a plan that works, and gives it away one mooring at a time.
+import ../rules/advice { next_to_mark }
 import ./planner
 
 // Each is a harbor's index and a raft's.
@@ -11,7 +12,7 @@ live differences = List
 // A mark leaves the chart once its advice has been taken.
 pub live marks = @differences.filter(raft => @revealed.has((planner.harbor_index, raft)))
 
-live next_mark = @differences.first_where(raft => not @marks.has(raft))
+live next_mark = next_to_mark(planner.harbor, planner.moorings, @marks)
 pub live has_advice = @next_mark is not none
 
 pub fn ask() {

@@ -1,4 +1,5 @@
 import test_tabs { BrowserTab, css, open_tab, role }
+import ../rules/harbors { harbors }
 
 with test_tabs
 
@@ -19,6 +20,16 @@ test "following the pilot's marks solves a harbor" {
   expect tab.texts(css(".days")) == ["12 of 12 good days"] and tab.count(css(".mark")) == 0
 }
 
+// A raft's name may also be in another's warning, so its mark is known by its chain too.
+fn mark_of(name: Str) -> Text {
+  for harbor in harbors {
+    raft = harbor.districts.find_where(it => it.name == name) else continue
+    return css(".mark", showing: "{name}, {harbor.pilots_plan[raft].chain} m")
+  }
+
+  panic("no raft has that name")
+}
+
 // Where the mark or the anchor is on the chart.
 fn spot_of(tab: BrowserTab, target: Str) -> (F64, F64) {
   placing = tab.attribute(target, "transform") else panic("it has a place")
@@ -29,7 +40,7 @@ fn spot_of(tab: BrowserTab, target: Str) -> (F64, F64) {
 
 // Drags the raft's anchor to its mark, and returns whether it landed there.
 fn drop_on_mark(tab: BrowserTab, name: Str) -> Bool {
-  (from, to) = (spot_of(tab, "Anchor of {name}"), spot_of(tab, css(".mark", showing: "{name}, ")))
+  (from, to) = (spot_of(tab, "Anchor of {name}"), spot_of(tab, mark_of(name)))
   tab.point_at(css("#chart"), from.0, from.1)
   tab.pointer_down()
   tab.point_at(css("#chart"), to.0, to.1)
@@ -48,6 +59,20 @@ test "the pilot's first advice in Eelgrass Bay can be followed" {
   tab = open_harbor("Eelgrass Bay")
   tab.click("Ask the pilot")
   expect drop_on_mark(tab, tab.texts(css(".raft.chosen"))[0])
+}
+
+test "a mark has no warning exactly when its anchor, dropped on it, lands on it" {
+  set_time_limit(120s)
+  harbor = harbors[each(0..harbors.size)]
+  tab = open_harbor(harbor.name)
+  while tab.is_enabled("Ask the pilot") { tab.click("Ask the pilot") }
+
+  for raft, district in harbor.districts {
+    if district.start == harbor.pilots_plan[raft] { continue }
+    has_warning = tab.has_text(mark_of(district.name), "In the way:")
+    expect drop_on_mark(tab, district.name) == not has_warning
+    tab.click("Start over")
+  }
 }
 
 test "the pilot runs out of advice, and keeps it to its own harbor" {
