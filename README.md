@@ -18,9 +18,11 @@ It's written in Stet, whose pages are experimental. This one has only been tried
 - **Run the tides** to watch the two days, or drag along the threads to any moment.
 - **Read the report,** which follows every change. Each journey is a thread through time, the
   Gazette names those left sleeping at the office, and pressing a name opens that person's diary.
-- **Ask the pilot** if you're stuck. Plans are saved in the browser.
-- **Back to my best** makes the plan that earned your best yours again, as one step. Each harbor
-  keeps its own. On a tie the earlier plan stays, and Start over leaves it alone.
+- **Ask the pilot** if you're stuck. The pilot marks the first raft whose spot is free, or else the
+  first that's left. A mark whose spot isn't free is a red cross, and names the rafts in the way.
+- **Back to my best** makes the plan that earned your best yours again, as one step. Plans and
+  bests are saved in the browser, one for each harbor. On a tie the earlier plan stays, and Start
+  over leaves it alone.
 - **Undo** lasts until you reload or leave the harbor, or another tab changes that harbor's plan.
 - **Share a plan** as a link. Opening one leaves your own plan and your best alone. Once you change
   it, it's saved in place of yours.
@@ -56,6 +58,8 @@ don't tangle.
 | The headline names the sleepers, or counts them if there are over three. It says that all is well exactly when the harbor is solved. | report |
 | A plan is lawful exactly when it moors every district, its anchors are on the 10 m grid, 180 m apart, 60 m from the shore and outside the reserves, its chains go in steps of 5 m, and no fixed mooring has changed. A movable anchor that's dropped on a lawful spot lands there. | plan |
 | If there's a free spot in an arrow's direction, a step takes a movable anchor to the nearest one, over anything in the way. | plan |
+| Of the rafts that aren't marked or moored as the pilot would have them, the pilot picks the first whose spot is free, or else the first. | advice |
+| The rafts in a mark's way are exactly the others whose anchors are under 180 m from it, in the list's order. There are none exactly when its anchor, dropped on it, lands on it. | advice |
 | The plan in use is lawful after any edit, Undo, link or reload, since its type can hold no other. | lawful_plan |
 | The text that's written for a link reads back as the same harbor and plan. | link |
 | A best's plan is lawful, solves its harbor, and uses exactly the best's length of chain. A stored one counts exactly when it's lawful and solves its harbor, and otherwise that harbor has no best. | best |
@@ -70,7 +74,8 @@ These are only tested:
 - **The report's wording,** including that a sentence has no names but its notice's, and the number
   of good days in the score. The diaries are tested by examples alone.
 - **Where an anchor lands** if it's dropped off the grid or on an unlawful spot.
-- **That each harbor can be solved,** and that it doesn't start out solved.
+- **That the pilot's plans are lawful and solve their harbors,** and that none starts out solved. The
+  proofs about marks take it that those plans are lawful.
 - **All that the page shows and does.** That includes the drawings, passing the plan in use to the
   rules, which plan Undo brings back, when a plan is kept, that "Back to my best" uses the best's
   plan, and the way that a link's text gets through the address and a plan through storage.

@@ -8,7 +8,8 @@ import ./verdict { are_all_content }
 // A best that was saved before plans were kept has none.
 pub type Best { pub readonly length: Int, pub readonly plan: LawfulPlan? }
   claim if @plan is some(plan) {
-    are_all_content(Outcome.of(plan.harbor(), plan.moorings).journeys) and @length == plan.moorings.sum(it => Int(it.chain))
+    are_all_content(Outcome.of(plan.harbor(), plan.moorings).journeys)
+      and @length == plan.moorings.sum(it => Int(it.chain))
   }
 
 pub fn solves(plan: LawfulPlan) -> Bool {

@@ -130,10 +130,12 @@ fn may_anchor(harbor: Harbor, plan: [Mooring], raft: Int, x: Int, y: Int) -> Boo
     and x % grid == 0
     and y % grid == 0
     and harbor.reserves.all(it => square(it.x - x, it.y - y) >= it.radius * it.radius)
-    and plan.size.all_below(other => {
-      other == raft
-        or square(plan[other].x - x, plan[other].y - y) >= anchor_spacing * anchor_spacing
-    })
+    and plan.size.all_below(other => other == raft or not is_too_near(plan[other], x, y))
+}
+
+// This mooring's anchor keeps any other from being dropped on that spot.
+pub fn is_too_near(mooring: Mooring, x: Int, y: Int) -> Bool {
+  square(mooring.x - x, mooring.y - y) < anchor_spacing * anchor_spacing
 }
 
 fn is_offshore(x: Int, y: Int) -> Bool {

@@ -66,7 +66,10 @@ pub fn Progress.keep(edit self, plan: LawfulPlan) {
   claim @plans.get(own) == plan.moorings
 
   // A tie only displaces a best that has no plan.
-  spec is_better = if was is some(it) { used < it.length or (used == it.length and it.plan is none) }
+  spec is_better = if was is some(it) {
+    used < it.length or (used == it.length and it.plan is none)
+  }
+
   claim if @best(plan.harbor_index) returns now {
     if are_all_content(Outcome.of(plan.harbor(), plan.moorings).journeys) and is_better {
       now?.plan == plan

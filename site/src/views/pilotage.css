@@ -9,6 +9,9 @@ text {
   stroke-linejoin: round;
   paint-order: stroke;
 }
+.blocked circle { fill: var(--bad); stroke: #fff; stroke-dasharray: 6 4 }
+.blocked path { stroke: #fff; stroke-width: 4 }
+.caution { fill: #ffb454 }
 
 .onward { border-color: transparent; background: var(--good); color: #fff }
 .par { flex: 1; color: var(--faded-ink); font-size: 0.85rem }

@@ -75,6 +75,61 @@ test "a mark has no warning exactly when its anchor, dropped on it, lands on it"
   }
 }
 
+fn words_of(tab: BrowserTab, name: Str) -> Text {
+  placing = tab.attribute(mark_of(name), "transform") else panic("a mark has a place")
+  tab.texts(css(".mark[transform='{placing}'] text")).join(" ")
+}
+
+// Asks the pilot, and returns what the new mark says.
+fn ask(tab: BrowserTab) -> Text {
+  tab.click("Ask the pilot")
+  words_of(tab, tab.texts(css(".raft.chosen"))[0])
+}
+
+test "free spots are marked first, and a warning comes and goes with the plan" {
+  tab = open_harbor("Eelgrass Bay")
+  expect List.filled_by(4, _ => ask(tab)) == [
+    "Fish Market, 200 m",
+    "Dabchick, 20 m",
+    "Cockle Close, 290 m In the way: Fish Market",
+    "Elver School, 100 m In the way: Cockle Close",
+  ]
+  expect tab.count(css(".mark.blocked")) == 2 and drop_on_mark(tab, "Fish Market")
+  expect words_of(tab, "Cockle Close") == "Cockle Close, 290 m"
+  expect tab.count(css(".mark.blocked")) == 1
+  tab.click("Undo")
+  expect words_of(tab, "Cockle Close") == "Cockle Close, 290 m In the way: Fish Market"
+}
+
+test "taking each piece of advice in turn solves Grand Roads, with nothing ever in the way" {
+  set_time_limit(120s)
+  tab = open_harbor("Grand Roads")
+  for (name, chain) in [
+    ("Gull Crescent", 210), ("Admiralty", 200), ("Academy", 40), ("Foundry", 20),
+    ("Salt Market", 250), ("Mussel Mews", 90), ("Bilge Rat", 210),
+  ] {
+    expect ask(tab) == "{name}, {chain} m"
+    expect drop_on_mark(tab, name)
+    tab.type("Chain of {name}", "{chain}")
+  }
+
+  expect tab.texts(css(".days, .spent")) == ["24 of 24 good days", "1,060 m of chain"]
+}
+
+test "two anchors that hold each other's spots are both marked, each with a warning" {
+  tab = open_tab("/?plan=herring-sound_750.290.270_520.310.100_580.130.50_760.470.20")
+  expect ask(tab) == "Kipper Row, 270 m In the way: Tally House"
+  expect ask(tab) == "Tally House, 100 m In the way: Kipper Row"
+}
+
+test "a warning names every raft in the way, in the list's order" {
+  tab = open_tab("/?plan=herring-sound_100.100.200_680.310.100_520.200.50_450.380.20")
+  while tab.is_enabled("Ask the pilot") { tab.click("Ask the pilot") }
+
+  expect words_of(tab, "Kipper Row")
+    == "Kipper Row, 270 m In the way: Tally House, Sprat School, Rope Works"
+}
+
 test "the pilot runs out of advice, and keeps it to its own harbor" {
   tab = open_tab("/")
   tab.click("Ask the pilot")
