@@ -2,8 +2,8 @@
 import ../state/grip
 import ../state/planner
 import ../state/playback
+import ./marks { PilotsMarks }
 import ./people { People }
-import ./pilotage { PilotsMarks }
 import ./rafts { Deck }
 import ./scene { Spot, chain_path, raft_spots }
 import ./tackle { Anchor, Clearances, Swing, grab, pointed_at }

@@ -130,6 +130,32 @@ test "a warning names every raft in the way, in the list's order" {
     == "Kipper Row, 270 m In the way: Tally House, Sprat School, Rope Works"
 }
 
+test "a mark's words are neither cut off by the chart's edge nor covered by another's" {
+  set_time_limit(120s)
+
+  // These put anchors in the way of the marks nearest to the bottom, right, top and left edges.
+  tab = open_tab(
+    "/?plan=" + each(
+      "the-gut_320.310.20_780.310.20_570.130.190_590.510.60",
+      "eelgrass-bay_930.100.140_330.300.90_1040.330.40_820.300.60_560.490.80",
+      "two-parishes_60.60.170_330.60.170_190.220.30_780.440.30_560.480.60_550.110.60",
+      "grand-roads_60.390.180_240.380.180_700.60.30_230.200.30_60.130.60_450.480.60_240.560.40_900.500.40",
+    )
+  )
+  while tab.is_enabled("Ask the pilot") { tab.press_in("Ask the pilot", "enter") }
+
+  expect tab.count(css(".caution")) > 0
+  for width in [1440, 390] {
+    tab.resize(width, 900)
+    (chart, boxes) = (tab.bounding_box(css("#chart")), tab.bounding_boxes(css(".mark .words")))
+    for i, box in boxes {
+      expect chart.x <= box.x and box.x + box.width <= chart.x + chart.width
+      expect chart.y <= box.y and box.y + box.height <= chart.y + chart.height
+      expect not boxes[..i].any(other => other.overlaps(box))
+    }
+  }
+}
+
 test "the pilot runs out of advice, and keeps it to its own harbor" {
   tab = open_tab("/")
   tab.click("Ask the pilot")
