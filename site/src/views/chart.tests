@@ -1,4 +1,5 @@
-import test_tabs { BrowserTab, css, open_tab }
+import test_tabs { BoundingBox, BrowserTab, css, open_tab, role }
+import ../rules/harbors { harbors }
 
 with test_tabs
 
@@ -105,6 +106,31 @@ test "a raft reaches each hour's mark at that hour" {
   mark = tab.attribute(css(".hour", text: "11"), "transform")
   tab.type("Time", "84")
   expect mark is not none and tab.attribute(css(".raft", text: "Kipper Row"), "transform") == mark
+}
+
+test "where a raft is held still, the earlier hour's mark stays and the later one goes" {
+  tab = open_tab("/")
+  tab.click(role(:tab, "Eelgrass Bay"))
+  expect tab.texts(css(".hour"))
+    == ["06", "07", "08", "09", "10", "11", "12", "13", "14", "15", "17"]
+}
+
+fn are_apart(boxes: [BoundingBox]) -> Bool {
+  boxes.size.all_below(i => not boxes[..i].any(other => other.overlaps(boxes[i])))
+}
+
+const jammed =
+  "/?plan=two-parishes_1040.60.180_860.60.300_1040.240.300_860.240.300_950.400.300_700.150.300"
+
+test "no hour's mark covers another, on a desk or on a phone" {
+  set_time_limit(120s)
+  tab = open_tab(jammed)
+  tab.resize(each(1440, 390), 900)
+  for district in harbors[3].districts {
+    tab.focus("Anchor of {district.name}")
+    boxes = tab.bounding_boxes(css(".hour"))
+    expect boxes.size > 1 and are_apart(boxes)
+  }
 }
 
 test "at noon, each resident's counter is on the raft where they work" {

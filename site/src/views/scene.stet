@@ -1,6 +1,7 @@
 // Where things are drawn on the chart, at times that may fall between two ticks.
 import ../rules/drift { Frame }
 import ../rules/geometry { Point, centimeters_per_meter }
+import ./room { Patch }
 
 // A place on the chart, in meters.
 pub data Spot { x: F64, y: F64 }
@@ -14,6 +15,10 @@ pub fn Spot.distance_to(self, other: Spot) -> F64 { (other.x - @x).hypot(other.y
 
 pub fn Spot.toward(self, other: Spot, share: F64) -> Spot {
   Spot { x: @x + (other.x - @x) * share, y: @y + (other.y - @y) * share }
+}
+
+pub fn Spot.patch(self, radius: Int) -> Patch {
+  Patch.around(@x.round().to_int_clamped(), @y.round().to_int_clamped(), radius)
 }
 
 // As a path or a transform writes it.

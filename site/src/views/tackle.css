@@ -21,6 +21,6 @@
 
 /* On a phone the chart is a third of its usual size, and a finger needs more to aim at. */
 @media (width < 600px) {
-  .anchor > *, .hour > * { scale: 1.7 }
+  .anchor > * { scale: 1.7 }
   .band { stroke-width: 64 }
 }

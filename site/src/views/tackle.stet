@@ -2,16 +2,20 @@
 import page
 import widgets/shortcuts
 import ../rules/clock { last_tick, ticks_per_hour, time_text }
-import ../rules/drift { Mooring, harbor_width }
+import ../rules/drift { Frame, Mooring, harbor_width }
 import ../rules/plan { Heading, anchor_spacing }
 import ../state/grip { Part }
 import ../state/planner
 import ../state/playback
+import ../state/screen
+import ./room { Patch }
 import ./scene { Spot }
 import ./water { chart_width, margin }
 
 // On a chain that's shorter than this many meters, the hours would run into each other.
 const shortest_marked_chain = 70
+
+const hour_radius = 11
 
 // Where the pointer is on the chart, in meters.
 pub fn pointed_at(event: PointerEvent) -> (Int, Int) {
@@ -74,11 +78,10 @@ pub view Anchor(raft: Size, mooring: Mooring, spots: [Spot]) {
   </g>
 }
 
-// The selected raft's circle, and where the raft will be on each of the next twelve hours.
+// The selected raft's circle, and its hours.
 pub view Swing() {
   live raft = planner.selected
   live mooring = planner.moorings[@raft]
-  live first_hour = playback.tick.round_up(ticks_per_hour)
 
   if not planner.harbor.districts[@raft].is_fixed {
     <g
@@ -91,13 +94,37 @@ pub view Swing() {
       <circle class="line" r={@mooring.chain}/>
     </g>
   }
-  if @mooring.chain >= shortest_marked_chain {
-    for tick in @first_hour..=min(last_tick, @first_hour + 11 * ticks_per_hour) by ticks_per_hour {
-      <g class="hour" transform="translate({Spot.of(planner.forecast.frames[tick][@raft]).text()})">
-        <circle r="11"/>
+  if @mooring.chain >= shortest_marked_chain { <HourMarks raft={@raft}/> }
+}
+
+// Of the next twelve hours, those whose marks keep clear of the earlier ones that are shown.
+fn legible_hours(frames: [Frame], raft: Size, first_hour: Int, radius: Int) -> List<Int> {
+  var ticks = List<Int>(), taken = List<Patch>()
+  for tick in first_hour..=min(last_tick, first_hour + 11 * ticks_per_hour) by ticks_per_hour {
+    mark = Spot.of(frames[tick][raft]).patch(radius)
+    if taken.any(other => other.overlaps(mark)) { continue }
+    ticks.push(tick)
+    taken.push(mark)
+  }
+
+  ticks
+}
+
+view HourMarks(raft: Size) {
+  live first_hour = playback.tick.round_up(ticks_per_hour)
+  live magnification = if screen.is_narrow { 2 } else { 1 }
+
+  // The room for each allows for its rim.
+  live ticks =
+    legible_hours(planner.forecast.frames, raft, @first_hour, @magnification * (hour_radius + 1))
+
+  for tick in @ticks {
+    <g class="hour" transform="translate({Spot.of(planner.forecast.frames[tick][raft]).text()})">
+      <g transform="scale({@magnification})">
+        <circle r={hour_radius}/>
         <text y="4">{time_text(tick).first_bytes(2)}</text>
       </g>
-    }
+    </g>
   }
 }
 
