@@ -38,8 +38,8 @@ don't tangle.
 - **Errands have no opening hours,** only an hour that they're due by. An evening pint counts at 06:00.
 - **The Gazette** gives all who had a good day one line, after any bad news. The roll call has their
   times.
-- **On the chart,** an hour's mark is left out if it would overlap an earlier one, and the rafts'
-  names can be read on a phone.
+- **On a phone,** the rafts' names are drawn large, each in the nearest place that has room.
+- **An hour's mark is left out** if it would overlap an earlier one, or one of those large names.
 
 ### Proved
 

@@ -3,6 +3,7 @@ import ../state/grip
 import ../state/planner
 import ../state/playback
 import ./marks { PilotsMarks }
+import ./names { RaftNames, name_places }
 import ./people { People }
 import ./rafts { Deck }
 import ./scene { Spot, chain_path, raft_spots }
@@ -24,6 +25,7 @@ fn drag(event: PointerEvent) {
 
 pub view Chart() {
   live spots = raft_spots(planner.forecast.frames, playback.time)
+  live names = name_places(@spots)
 
   <svg
     id="chart"
@@ -45,7 +47,7 @@ pub view Chart() {
       <circle class="orbit" cx={mooring.x} cy={mooring.y} r={mooring.chain}/>
       <path class="chain" d={chain_path(Spot.of(mooring.anchor()), @spots[raft], mooring.chain)}/>
     }
-    <Swing/>
+    <Swing names={@names}/>
     for raft, district in planner.harbor.districts key raft {
       <Deck
         district={district}
@@ -59,6 +61,7 @@ pub view Chart() {
       <Anchor raft={raft} mooring={mooring} spots={@spots}/>
     }
     <People spots={@spots}/>
+    <RaftNames spots={@spots} places={@names}/>
     <PilotsMarks/>
   </svg>
 }

@@ -1,5 +1,8 @@
 import test_tabs { BoundingBox, BrowserTab, css, open_tab, role }
 import ../rules/harbors { harbors }
+import ../rules/lawful_plan { LawfulPlan }
+import ../rules/link
+import ../rules/sample_plans { Spread, sample_plan }
 
 with test_tabs
 
@@ -131,6 +134,47 @@ test "no hour's mark covers another, on a desk or on a phone" {
     boxes = tab.bounding_boxes(css(".hour"))
     expect boxes.size > 1 and are_apart(boxes)
   }
+}
+
+test "on a phone, every raft's name is large, whole, uncovered and near its raft" {
+  set_time_limit(120s)
+  (index, spread) = (each(0..harbors.size), each(Spread.near_pilots, Spread.huddled))
+  moorings = sample_plan(harbors[index], spread, 1)
+  tab = open_tab("/?plan={link.write(LawfulPlan.of(index, moorings) else panic("it's lawful"))}")
+  tab.resize(390, 800)
+  expect tab.texts(css("#chart .name")) == harbors[index].districts.map(it => it.name)
+  for tick in [24, 60, 96, 132] {
+    tab.type("Time", "{tick}")
+    (whole, names) = (tab.bounding_box(chart), tab.bounding_boxes(css("#chart .name text")))
+    decks = tab.bounding_boxes(css(".deck"))
+    expect are_apart(names + tab.bounding_boxes(css(".buoy")))
+    expect are_apart(names + tab.bounding_boxes(css(".hour")))
+    for raft, name in names {
+      expect name.height.round() >= 12.0
+      expect whole.x <= name.x and name.x + name.width <= whole.x + whole.width
+      expect whole.y <= name.y and name.y + name.height <= whole.y + whole.height
+      nearby = BoundingBox {
+        x: name.x - 60.0,
+        y: name.y - 60.0,
+        width: name.width + 120.0,
+        height: name.height + 120.0,
+      }
+
+      expect nearby.overlaps(decks[raft])
+    }
+  }
+}
+
+test "on a phone, dragging a raft's name moves its anchor" {
+  tab = open_tab("/")
+  tab.resize(390, 800)
+  (whole, name) =
+    (tab.bounding_box(chart), tab.bounding_box(css("#chart .name", text: "Rope Works")))
+  scale = 1160.0 / whole.width
+  (x, y) = ((name.x + 5.0 - whole.x) * scale - 30.0, (name.y + 8.0 - whole.y) * scale - 30.0)
+  begin_drag(tab, (x, y), (x + 100.0, y))
+  tab.pointer_up()
+  expect anchor_of(tab, "Rope Works") == "translate(860 470)"
 }
 
 test "at noon, each resident's counter is on the raft where they work" {

@@ -1,5 +1,6 @@
 // The rafts, with their buildings and their names.
 import ../rules/harbor { District }
+import ../state/screen
 import ./buildings { Building }
 import ./scene { Spot }
 
@@ -14,8 +15,6 @@ fn planks(radius: Int) -> Text {
 }
 
 pub view Deck(district: District, spot: Spot, is_selected: Bool, ...g) {
-  live plate_width = 10 + 7 * district.name.size
-
   <g
     class="raft"
     class.chosen={is_selected}
@@ -27,9 +26,27 @@ pub view Deck(district: District, spot: Spot, is_selected: Bool, ...g) {
     <circle class="deck" r={district.radius}/>
     <path class="planks" d={planks(district.radius)}/>
     <g transform="translate(0 13)"><Building kind={district.kind}/></g>
-    <rect class="plate" x={-@plate_width / 2} y="17" width={@plate_width} height="18" rx="4"/>
-    <text y="30.5" textLength={@plate_width - 10} lengthAdjust="spacingAndGlyphs">
-      {district.name}
-    </text>
+    if not screen.is_narrow {
+      <g transform="translate(0 26)"><Plate name={district.name}/></g>
+    }
   </g>
+}
+
+pub const plate_height = 18
+
+pub fn plate_width(name: Str) -> Int { 10 + 7 * name.size }
+
+// A raft's name, with its middle at 0, 0.
+pub view Plate(name: Str) {
+  live width = plate_width(name)
+
+  <rect
+    class="plate"
+    x={-@width / 2}
+    y={-plate_height / 2}
+    width={@width}
+    height={plate_height}
+    rx="4"
+  />
+  <text y="4.5" textLength={@width - 10} lengthAdjust="spacingAndGlyphs">{name}</text>
 }

@@ -2,7 +2,7 @@
 import page
 import widgets/shortcuts
 import ../rules/clock { last_tick, ticks_per_hour, time_text }
-import ../rules/drift { Frame, Mooring, harbor_width }
+import ../rules/drift { Mooring, harbor_width }
 import ../rules/plan { Heading, anchor_spacing }
 import ../state/grip { Part }
 import ../state/planner
@@ -79,7 +79,7 @@ pub view Anchor(raft: Size, mooring: Mooring, spots: [Spot]) {
 }
 
 // The selected raft's circle, and its hours.
-pub view Swing() {
+pub view Swing(names: [Patch]) {
   live raft = planner.selected
   live mooring = planner.moorings[@raft]
 
@@ -94,33 +94,32 @@ pub view Swing() {
       <circle class="line" r={@mooring.chain}/>
     </g>
   }
-  if @mooring.chain >= shortest_marked_chain { <HourMarks raft={@raft}/> }
+  if @mooring.chain >= shortest_marked_chain { <HourMarks raft={@raft} names={names}/> }
 }
 
-// Of the next twelve hours, those whose marks keep clear of the earlier ones that are shown.
-fn legible_hours(frames: [Frame], raft: Size, first_hour: Int, radius: Int) -> List<Int> {
-  var ticks = List<Int>(), taken = List<Patch>()
+live hour_magnification = if screen.is_narrow { 2 } else { 1 }
+
+// Of the next twelve hours, those whose marks keep clear of what's taken, and of the earlier ones.
+fn legible_hours(raft: Size, take taken: List<Patch>) -> List<Int> {
+  first_hour = playback.tick.round_up(ticks_per_hour)
+  var ticks = List<Int>()
   for tick in first_hour..=min(last_tick, first_hour + 11 * ticks_per_hour) by ticks_per_hour {
-    mark = Spot.of(frames[tick][raft]).patch(radius)
-    if taken.any(other => other.overlaps(mark)) { continue }
+    spot = Spot.of(planner.forecast.frames[tick][raft])
+    with_rim = spot.patch(@hour_magnification * (hour_radius + 1))
+    if taken.any(other => other.overlaps(with_rim)) { continue }
     ticks.push(tick)
-    taken.push(mark)
+    taken.push(with_rim)
   }
 
   ticks
 }
 
-view HourMarks(raft: Size) {
-  live first_hour = playback.tick.round_up(ticks_per_hour)
-  live magnification = if screen.is_narrow { 2 } else { 1 }
-
-  // The room for each allows for its rim.
-  live ticks =
-    legible_hours(planner.forecast.frames, raft, @first_hour, @magnification * (hour_radius + 1))
+view HourMarks(raft: Size, names: [Patch]) {
+  live ticks = legible_hours(raft, names)
 
   for tick in @ticks {
     <g class="hour" transform="translate({Spot.of(planner.forecast.frames[tick][raft]).text()})">
-      <g transform="scale({@magnification})">
+      <g transform="scale({@hour_magnification})">
         <circle r={hour_radius}/>
         <text y="4">{time_text(tick).first_bytes(2)}</text>
       </g>
