@@ -12,5 +12,5 @@ text {
 }
 .blocked circle { fill: #e0301e; fill-opacity: 0.65; stroke: #fff; stroke-dasharray: 6 4 }
 .blocked circle + path { stroke: #fff; stroke-width: 4 }
-.leader { stroke-width: 2 }
+.leader { stroke-width: 2; stroke-dasharray: 0 20 1400 }
 .caution { fill: #ffb454 }

@@ -4,6 +4,7 @@ import ../state/pilot
 import ../state/planner
 import ../state/screen
 import ./room { Patch, find_room }
+import ./tackle { buoys }
 
 const crosshairs = "M-26 0h16M10 0h16M0-26v16M0 10v16"
 const cross = "M-9-9l18 18M9-9l-18 18"
@@ -25,7 +26,7 @@ pub data Mark { key raft: Size, advice: Text, warning: List<Text>, sign: Patch, 
 pub live marks = laid_out()
 
 fn laid_out() -> List<Mark> {
-  var taken = pilot.marks.map(raft => sign_of(raft)), found = List<Mark>()
+  var taken = buoys() + pilot.marks.map(raft => sign_of(raft)), found = List<Mark>()
   for raft in pilot.marks {
     advice = "{planner.harbor.districts[raft].name}, {planner.harbor.pilots_plan[raft].chain} m"
     (sign, warning) = (sign_of(raft), warning_of(raft))

@@ -6,12 +6,9 @@ import ./marks
 import ./rafts { Plate, plate_height, plate_width }
 import ./room { Patch, find_room }
 import ./scene { Spot }
-import ./tackle { grab }
+import ./tackle { buoys, grab }
 
 const magnification = 2.7
-
-// An anchor's buoy is this large on a phone, in meters.
-const buoy_radius = 24
 
 fn half_of(size: Int) -> Int {
   (F64(size + 2) * magnification / 2.0).ceil().to_int_clamped()
@@ -20,7 +17,7 @@ fn half_of(size: Int) -> Int {
 // On a wider screen there are none, since the names fit on the decks.
 pub fn name_places(spots: [Spot]) -> List<Patch> {
   if not screen.is_narrow { return [] }
-  var taken = planner.moorings.map(it => Patch.around(it.x, it.y, buoy_radius))
+  var taken = buoys()
   for mark in marks.marks { taken.extend([mark.sign, mark.words]) }
 
   // A name may lie over the rim of a deck, but not over its middle.

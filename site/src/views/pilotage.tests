@@ -130,7 +130,7 @@ test "a warning names every raft in the way, in the list's order" {
     == "Kipper Row, 270 m In the way: Tally House, Sprat School, Rope Works"
 }
 
-test "a mark's words are neither cut off by the chart's edge nor covered by another's" {
+test "a mark's words aren't cut off by the chart's edge, and hide no others and no anchor" {
   set_time_limit(120s)
 
   // These put anchors in the way of the marks nearest to the bottom, right, top and left edges.
@@ -148,10 +148,11 @@ test "a mark's words are neither cut off by the chart's edge nor covered by anot
   for width in [1440, 390] {
     tab.resize(width, 900)
     (chart, boxes) = (tab.bounding_box(css("#chart")), tab.bounding_boxes(css(".mark .words")))
+    buoys = tab.bounding_boxes(css(".buoy"))
     for i, box in boxes {
       expect chart.x <= box.x and box.x + box.width <= chart.x + chart.width
       expect chart.y <= box.y and box.y + box.height <= chart.y + chart.height
-      expect not boxes[..i].any(other => other.overlaps(box))
+      expect not (buoys + boxes[..i]).any(other => other.overlaps(box))
     }
   }
 }

@@ -49,6 +49,9 @@ fn nudge(event: KeyEvent, raft: Size) {
   planner.keep_draft()
 }
 
+// Where the anchors' buoys are, at their size on a phone.
+pub fn buoys() -> List<Patch> { planner.moorings.map(it => Patch.around(it.x, it.y, 24)) }
+
 // An anchor shows faintly through a raft that's lying over it, so that it can always be grabbed.
 pub view Anchor(raft: Size, mooring: Mooring, spots: [Spot]) {
   live district = planner.harbor.districts[raft]
