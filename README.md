@@ -54,7 +54,7 @@ don't tangle.
 | Each journey is its own resident's, and starts at their home. On both days they set out at 06:00, try each errand in order, stay for its hours, and head home. They don't stir between trips. An errand's deadline is four hours after it's due, and home's is 04:00. | journey, outcome |
 | Every resident is on exactly one raft, and the head counts add up to the population. | journey, outcome |
 | A day is good exactly when every errand was made on time and the resident was home by midnight. A harbor is solved exactly when everyone has two good days. | verdict |
-| Each resident is in one notice a day. Those listed as sleeping out are exactly those who aren't home at 04:00, each with the raft that they're on. | verdict, report |
+| Each resident is in one notice a day, and all who had a good day share the last. Those listed as sleeping out are exactly those who aren't home at 04:00, each with the raft that they're on. | verdict, report |
 | The headline names the sleepers, or counts them if there are over three. It says that all is well exactly when the harbor is solved. | report |
 | A plan is lawful exactly when it moors every district, its anchors are on the 10 m grid, 180 m apart, 60 m from the shore and outside the reserves, its chains go in steps of 5 m, and no fixed mooring has changed. A movable anchor that's dropped on a lawful spot lands there. | plan |
 | If there's a free spot in an arrow's direction, a step takes a movable anchor to the nearest one, over anything in the way. | plan |

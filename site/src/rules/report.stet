@@ -71,61 +71,82 @@ fn whereabouts(harbor: Harbor, rafts: [Size]) -> Text {
   if district.kind == :office { "at the office" } else { "aboard {district.name}" }
 }
 
-// The news of all those whose day went the same way.
-pub data Notice { verdict: Verdict, residents: List<Size>, key sentence: Text }
+// What went wrong with a resident's day. All good days are alike, whenever they ended.
+pub fn trouble_of(journey: Journey, day: Day) -> Verdict? {
+  claim if Verdict.of(journey, day) is :good(_) {
+    result is none
+  } else {
+    result == Verdict.of(journey, day)
+  }
+
+  verdict = Verdict.of(journey, day)
+  if verdict is :good(_) { none } else { verdict }
+}
+
+// The news of all those who had the same trouble, or who had none.
+pub data Notice { trouble: Verdict?, residents: List<Size>, key sentence: Text }
 
 // Every resident is in one notice, and the worst news comes first.
 pub fn notices(harbor: Harbor, journeys: [Journey], day: Day) -> List<Notice> {
   claim every journey in journeys {
-    any notice in result { notice.verdict == Verdict.of(journey, day) }
+    any notice in result { notice.trouble == trouble_of(journey, day) }
   }
 
   claim every notice in result {
-    are_all_with(notice.verdict, notice.residents, journeys, day)
-      and notice.sentence == "{named(harbor, notice.residents)} {told(harbor, notice.verdict)}."
+    who = named(harbor, notice.residents)
+    are_all_with(notice.trouble, notice.residents, journeys, day) and match notice.trouble {
+      some(verdict) => notice.sentence == "{who} {told(harbor, verdict)}."
+      none if notice.residents.size == journeys.size =>
+        notice.sentence == "Everyone had a good day."
+      none => notice.sentence == "{who} had a good day."
+    }
   }
 
   claim every later in 0..result.size {
     every earlier in 0..later {
-      (one, other) = (result[earlier].verdict, result[later].verdict)
-      one != other and rank(one) <= rank(other)
+      (one, other) = (result[earlier].trouble, result[later].trouble)
+      one is not none and one != other and rank(one) <= rank(other)
     }
   }
 
   grouped(journeys, day)
-    .map((verdict, residents) => Notice {
-      verdict,
+    .map((trouble, residents) => Notice {
+      trouble,
       residents,
-      sentence: "{named(harbor, residents)} {told(harbor, verdict)}.",
+      sentence: match trouble {
+        some(verdict) => "{named(harbor, residents)} {told(harbor, verdict)}."
+        none if residents.size == journeys.size => "Everyone had a good day."
+        none => "{named(harbor, residents)} had a good day."
+      },
     })
-    .sorted_by(notice => rank(notice.verdict))
+    .sorted_by(notice => rank(notice.trouble))
 }
 
-// `residents` isn't empty, and has just those whose day got this verdict, once each.
+// `residents` isn't empty, and has just those whose day had this trouble, once each.
 pub spec fn are_all_with(
-  verdict: Verdict,
+  trouble: Verdict?,
   residents: [Size],
   journeys: [Journey],
   day: Day,
 ) -> Bool {
   residents.size > 0 and every index: Size {
-    is_one = index < journeys.size and Verdict.of(journeys[index], day) == verdict
+    is_one = index < journeys.size and trouble_of(journeys[index], day) == trouble
     residents.count_of(index) == if is_one { 1 } else { 0 }
   }
 }
 
-fn grouped(journeys: [Journey], day: Day) -> Map<Verdict, List<Size>> {
-  claim every journey in journeys { result.has(Verdict.of(journey, day)) }
-  claim every verdict, residents in result { are_all_with(verdict, residents, journeys, day) }
+fn grouped(journeys: [Journey], day: Day) -> Map<Verdict?, List<Size>> {
+  claim every journey in journeys { result.has(trouble_of(journey, day)) }
+  claim every trouble, residents in result { are_all_with(trouble, residents, journeys, day) }
 
-  var groups = Map<Verdict, List<Size>>()
+  var groups = Map<Verdict?, List<Size>>()
   for index, journey in journeys {
-    invariant every done in 0..index { groups.has(Verdict.of(journeys[done], day)) }
-    invariant every verdict, residents in groups {
-      are_all_with(verdict, residents, journeys[..index], day)
+    invariant every done in 0..index { groups.has(trouble_of(journeys[done], day)) }
+    invariant every trouble, residents in groups {
+      are_all_with(trouble, residents, journeys[..index], day)
     }
 
-    groups.get_or_insert(Verdict.of(journey, day), []).push(index)
+    groups.get_or_insert(trouble_of(journey, day), []).push(index)
   }
 
   groups
@@ -146,17 +167,20 @@ pub proof fn no_sleeper_is_overlooked(
   spec bed = journeys[index].places[day.end()]
   claim if Verdict.of(journeys[index], day) returns _
       and notices(harbor, journeys, day) returns news {
-    is_reported = any it in news { it.verdict == :stranded(raft) and it.residents.has(index) }
+    is_reported = any it in news {
+      it.trouble == some(:stranded(raft)) and it.residents.has(index)
+    }
+
     is_reported == (bed == raft and bed != harbor.residents[index].home)
   }
 }
 
-table rank(verdict: Verdict) -> Int {
-  :stranded(_)  => 0
-  :missed(_)    => 1
-  :late(_, _)   => 2
-  :home_late(_) => 3
-  :good(_)      => 4
+table rank(trouble: Verdict?) -> Int {
+  some(:stranded(_)) => 0
+  some(:missed(_))   => 1
+  some(:late(_, _))  => 2
+  some(_)            => 3
+  none               => 4
 }
 
 // The rest of a sentence that begins with one name or several.

@@ -44,7 +44,14 @@ test "notices put the worst first" {
 
 test "people whose days went alike share a notice" {
   expect notices(sound, journeys_with([], [7, 19], []), :tuesday).map(it => it.sentence)
-    == ["Ada, Bram, Edda and Finn never got to work.", "Cleo and Dov came home at 19:05."]
+    == ["Ada, Bram, Edda and Finn never got to work.", "Cleo and Dov had a good day."]
+}
+
+test "all who had a good day share the last notice, whenever they came home" {
+  expect notices(sound, journeys_with([7, 18], [10, 19], [7, 20]), :monday).map(it => it.sentence)
+    == ["Cleo and Dov got to school 1 h 5 min late.", "Ada, Bram, Edda and Finn had a good day."]
+  expect notices(sound, journeys_with([7, 18], [7, 19], [7, 20]), :monday).map(it => it.sentence)
+    == ["Everyone had a good day."]
 }
 
 // Those of the harbor's residents whose names are in the text.

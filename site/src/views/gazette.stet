@@ -25,12 +25,12 @@ view News(day: Day) {
   <div class="news {day.name}">
     <h3>{day.label}</h3>
     for notice in notices(planner.harbor, planner.forecast.journeys, day) {
-      <p class.bad={notice.verdict is not :good(_)}>
-        match notice.verdict {
-          :stranded(_) => <Icon name={icons.moon}/>
-          :missed(_) => <Icon name={icons.x}/>
-          :late(_, _) | :home_late(_) => <Icon name={icons.clock}/>
-          :good(_) => <Icon name={icons.house}/>
+      <p class.bad={notice.trouble is not none}>
+        match notice.trouble {
+          some(:stranded(_)) => <Icon name={icons.moon}/>
+          some(:missed(_)) => <Icon name={icons.x}/>
+          some(_) => <Icon name={icons.clock}/>
+          none => <Icon name={icons.house}/>
         }
         {notice.sentence}
       </p>

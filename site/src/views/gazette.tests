@@ -6,12 +6,9 @@ test "the report names those who are left sleeping at the office" {
   tab = open_tab("/")
   expect tab.texts(css(each(".gazette h2", ".verdict")))
     == ["Ada and Bram left sleeping at the office"]
-  expect tab.texts(css(".news.monday p")) == [
-    "Ada and Bram slept aboard Tally House.",
-    "Cleo and Dov came home at 16:10.",
-    "Edda and Finn came home at 21:15.",
-  ]
-  expect tab.texts(css(".news.tuesday p"))[1] == "Cleo and Dov came home at 17:00."
+  expect tab.texts(css(".news.monday p"))
+    == ["Ada and Bram slept aboard Tally House.", "Cleo, Dov, Edda and Finn had a good day."]
+  expect tab.texts(css(".news.tuesday p"))[1..] == ["Cleo, Dov, Edda and Finn had a good day."]
 }
 
 test "the roll call has each resident's routine and both their days" {
@@ -19,6 +16,8 @@ test "the roll call has each resident's routine and both their days" {
   expect tab.texts(css("td .tag")) == ["Ada", "Bram", "Cleo", "Dov", "Edda", "Finn"]
   expect tab.texts(css("tbody tr:last-child td"))[1..5]
     == ["Kipper Row", "Rope Works by 10:00 for 7 h", "came home at 21:15", "came home at 22:05"]
+  expect tab.texts(css("tbody tr:nth-child(3) td"))[3..5]
+    == ["came home at 16:10", "came home at 17:00"]
 }
 
 test "the report follows the plan" {

@@ -114,6 +114,9 @@ test "taking each piece of advice in turn solves Grand Roads, with nothing ever 
   }
 
   expect tab.texts(css(".days, .spent")) == ["24 of 24 good days", "1,060 m of chain"]
+  for day in ["monday", "tuesday"] {
+    expect tab.texts(css(".news.{day} p")) == ["Everyone had a good day."]
+  }
 }
 
 test "two anchors that hold each other's spots are both marked, each with a warning" {
