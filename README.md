@@ -33,9 +33,10 @@ Time passes in ticks of five minutes, and a day runs from 04:00 to 04:00. Reside
 ahead, so they'll go to work with no way back, and nobody crosses between 04:00 and 06:00. Chains
 don't tangle.
 
-- **Jammed rafts stay where they stop,** even with open water between them, so that solved plans stay
-  solved.
-- **Errands have no opening hours,** only an hour that they're due by. An evening pint counts at 06:00.
+- **Jammed rafts stay where they stop,** even with open water between them, so that solved plans
+  stay solved.
+- **Errands have no opening hours,** only an hour that they're due by. An evening pint counts at
+  06:00.
 - **The Gazette** gives all who had a good day one line, after any bad news. The roll call has their
   times.
 - **On a phone,** the rafts' names are drawn large, each in the nearest place that has room.
@@ -74,8 +75,11 @@ These are only tested:
 - **The report's wording,** including that a sentence has no names but its notice's, and the number
   of good days in the score. The diaries are tested by examples alone.
 - **Where an anchor lands** if it's dropped off the grid or on an unlawful spot.
-- **That the pilot's plans are lawful and solve their harbors,** and that none starts out solved. The
-  proofs about marks take it that those plans are lawful.
+- **That the pilot's plans are lawful and solve their harbors,** and that none starts out solved.
+  The proofs about marks take it that those plans are lawful.
+- **Where words go on the chart.** A mark's words, and a phone's large names, stay on the chart.
+  They keep clear of each other and of the anchors while there's room, so with many marks on a
+  phone, some lie well away, at the end of a line.
 - **All that the page shows and does.** That includes the drawings, passing the plan in use to the
   rules, which plan Undo brings back, when a plan is kept, that "Back to my best" uses the best's
   plan, and the way that a link's text gets through the address and a plan through storage.
@@ -83,8 +87,8 @@ These are only tested:
 As a second check, arrivals and verdicts are compared with a plain model, and decks are measured
 against each other and the shore. That's done on 250 fixed plans and on generated ones: near the
 pilot's, near the starting one, scattered over the harbor, and huddled together. Sessions of edits,
-links, Undo, going back to the best and reloads in two tabs are compared with a model of what's shown
-and what's saved.
+links, Undo, going back to the best and reloads in two tabs are compared with a model of what's
+shown and what's saved.
 
 These are checked, and not proved:
 
@@ -93,10 +97,13 @@ These are checked, and not proved:
 - **Indexes, sums and `require` lines** that the compiler can't prove are checked at run time. The
   claims are about calls that return, and none says that the page never panics.
 
-**A best that was saved with no plan is taken on trust,** since earlier versions of the page kept only
-the length. It stands, without "Back to my best", until you keep a solving plan that matches or beats
-it. So someone who edits their browser's storage can still give themselves any score. If a tab that's
-still running an earlier version saves, the bests keep their lengths but lose their plans.
+**A best that was saved with no plan is taken on trust,** since earlier versions of the page kept
+only the length. It stands, without "Back to my best", until you keep a solving plan that matches or
+beats it. So someone who edits their browser's storage can still give themselves any score. If a tab
+that's still running an earlier version saves, the bests keep their lengths but lose their plans.
+
+**A browser has no lock on its storage,** so if two tabs save within a few milliseconds of each
+other, one of the saves can be lost.
 
 ## The code
 
