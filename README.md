@@ -18,6 +18,10 @@ It's written in Stet, whose pages are experimental. This one has only been tried
 - **Run the tides** to watch the two days, or drag along the threads to any moment.
 - **Read the report,** which follows every change. Each journey is a thread through time, the
   Gazette names those left sleeping at the office, and pressing a name opens that person's diary.
+- **Press a near miss,** in the Gazette or a diary, to watch its trip. The clock stops at its time,
+  the chart outlines the two decks, and a line under the chart follows the gap as you change the
+  plan. Closing one gap may open another, so keep an eye on the score. "Stop watching", leaving the
+  harbor or reloading ends the watch. It's no step for Undo, and isn't saved or shared.
 - **Ask the pilot** if you're stuck. The pilot marks the first raft whose spot is free, or else the
   first that's left. A mark whose spot isn't free is a red cross, and names the rafts in the way.
 - **Back to my best** makes the plan that earned your best yours again, as one step. Plans and
@@ -39,7 +43,18 @@ don't tangle.
   06:00.
 - **The Gazette** gives all who had a good day one line, after any bad news. The roll call has their
   times.
-- **On a phone,** the rafts' names are drawn large, each in the nearest place that has room.
+- **A trip fails** if it's given up, or arrives after it's due. Home is due at midnight.
+- **A failed trip's near miss** is one step, between two decks that weren't touching, that would have
+  made it on time, from where and when it really began. Its gap is between the decks' edges, at the
+  wider end of its tick, rounded up to a meter. The least gap wins, then the earliest, then the
+  list's order of the raft left and of the raft reached. A failed trip that began at or after its
+  due time has none: it set out too late.
+- **The Gazette's near misses** are in that order, with one line for each, and three to a day until
+  you ask for more. A line watches its first resident's first trip with that near miss.
+- **The selected raft's meetings** each say which raft they're with.
+- **The pilot's words** keep off the rafts' names.
+- **On a phone,** the rafts' names are drawn large, each in the nearest place that has room, and
+  every harbor's tab is in sight.
 - **An hour's mark is left out** if it would overlap an earlier one, or one of those large names.
 
 ### Proved
