@@ -13,10 +13,12 @@ pub type Verdict =
   | home_late(arrival: Size)
   | good(arrival: Size)
 
+pub fn due_tick(trip: Trip) -> Int { trip.day.at(trip.errand?.due_hour else bedtime_hour) }
+
 // How many ticks late the trip ended. It's 0 for one that was on time, or that was never made.
 pub fn lateness(trip: Trip) -> Int {
   arrival = trip.arrival else return 0
-  max(0, arrival - trip.day.at(trip.errand?.due_hour else bedtime_hour))
+  max(0, arrival - due_tick(trip))
 }
 
 // The verdict is true of this resident's day. No two cases can both be, so each is given exactly
