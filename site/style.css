@@ -29,7 +29,7 @@ main > header { display: flex; flex-wrap: wrap; align-items: center; gap: 4px 24
 [role="tabpanel"] { margin: 0; padding: 0 }
 
 h1 { margin: 0; font-size: 1.6rem }
-h2, h3 { margin: 0; font-family: var(--font-heading) }
+h2, h3, h4 { margin: 0; font-family: var(--font-heading) }
 p { margin: 0 }
 h1 i { font-size: 1.1rem; font-weight: 400 }
 
@@ -56,7 +56,11 @@ aside .row > button:not(.onward) { border-color: var(--ruling); background-color
 }
 
 .both-days { display: grid; grid-template-columns: 1fr 1fr; gap: 16px 40px }
-.both-days h3 { padding-bottom: 4px; border-bottom: 1px solid var(--ruling); font-size: 1.1rem }
+.both-days :is(h3, h4) {
+  padding-bottom: 4px;
+  border-bottom: 1px solid var(--ruling);
+  font-size: 1.1rem;
+}
 
 @media (width < 900px) {
   main { padding-inline: 10px }

@@ -200,7 +200,7 @@ pub fn routine(harbor: Harbor, resident: Resident) -> Text {
     .join(", then ")
 }
 
-fn named(harbor: Harbor, residents: [Size]) -> Text {
+pub fn named(harbor: Harbor, residents: [Size]) -> Text {
   claim every index in residents { result.contains(harbor.residents[index].name) }
 
   names = residents.map(index => harbor.residents[index].name)

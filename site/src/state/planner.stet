@@ -4,6 +4,7 @@ import extra/undo
 import ../rules/drift { Chain, Mooring }
 import ../rules/harbors { harbors }
 import ../rules/lawful_plan { LawfulPlan }
+import ../rules/near_miss { fates_of }
 import ../rules/outcome { Outcome }
 import ../rules/plan { Heading, anchored_near, nudged }
 import ../rules/progress { Progress }
@@ -45,6 +46,7 @@ pub live moorings = @in_use.moorings
 pub live selected: Size = @picked else @harbor.districts.find_where(it => not it.is_fixed) else 0
 
 pub live forecast = Outcome.of(@harbor, @moorings)
+pub live fates = fates_of(@forecast)
 pub live is_solved = are_all_content(@forecast.journeys)
 pub live has_draft = @draft is not none
 pub live can_undo = @history.can_undo()

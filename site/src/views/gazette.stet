@@ -6,6 +6,7 @@ import ../rules/clock { Day }
 import ../rules/report { headline, notices, routine, told }
 import ../rules/verdict { Verdict }
 import ../state/planner
+import ./near_misses { NearMisses }
 import ./people { NameTag }
 
 pub view Gazette() {
@@ -17,6 +18,7 @@ pub view Gazette() {
     <div class="both-days">
       for day in Day.all { <News day={day}/> }
     </div>
+    <NearMisses/>
     <RollCall/>
   </section>
 }
