@@ -12,6 +12,7 @@ import ./views/help { Help }
 import ./views/ledger { Ledger }
 import ./views/threads { Threads }
 import ./views/transport { Transport }
+import ./views/watching { WatchLine }
 
 view Page() {
   var listener = shortcuts.Listener()
@@ -35,7 +36,7 @@ view Page() {
 
 view Desk() {
   <div class="desk">
-    <div class="stack"><Chart/><Transport/></div>
+    <div class="stack"><Chart/><WatchLine/><Transport/></div>
     <Ledger/>
     <Threads/>
     <Gazette/>

@@ -9,6 +9,11 @@ import ./report { named }
 // home on the same day.
 pub data TripId { resident: Size, index: Size }
 
+pub fn TripId.text(self, harbor: Harbor, journeys: [Journey]) -> Text {
+  trip = journeys[@resident].trips[@index]
+  "{harbor.residents[@resident].name}, {trip.day.label}, to {harbor.districts[trip.goal].name}"
+}
+
 // One of the Gazette's lines: a near miss, all who had it, and the first trip that did.
 pub data MissLine { miss: NearMiss, residents: List<Size>, first: TripId }
 
@@ -34,6 +39,14 @@ pub fn MissLine.sentence(self, harbor: Harbor) -> Text {
 
 pub fn miss_text(harbor: Harbor, miss: NearMiss) -> Text {
   "{harbor.districts[miss.from].name} to {harbor.districts[miss.to].name}, {gap_text(miss)}"
+}
+
+pub fn fate_text(fate: Fate) -> Text {
+  match fate {
+    :on_time => "on time"
+    :set_out_too_late => "set out too late"
+    :missed_by(miss) => gap_text(miss)
+  }
 }
 
 fn gap_text(miss: NearMiss) -> Text { "{miss.gap} m apart at {time_text(miss.tick)}" }

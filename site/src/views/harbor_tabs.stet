@@ -5,11 +5,13 @@ import ../rules/harbors { harbors }
 import ../state/grip
 import ../state/planner
 import ../state/playback
+import ../state/watch
 
 pub fn sail_to(index: Size) {
   if index == planner.harbor_index { return }
   grip.cancel()
   playback.rewind()
+  watch.stop()
   planner.open_harbor(index)
 }
 

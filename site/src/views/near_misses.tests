@@ -48,6 +48,7 @@ test "a day shows three lines, and the rest behind a button" {
   ]
   expect tab.texts(css(".more")) == ["7 more", "6 more"]
   tab.press_in("7 more", "enter")
+  expect tab.is_focused(tab.texts(css(".monday .miss"))[3])
   expect tab.texts(css(".monday .miss"))[9..]
     == ["Bea: Gull Crescent to Bilge Rat, 556 m apart at 20:55."]
   expect tab.count(css(".tuesday .miss")) == 3

@@ -1,0 +1,13 @@
+// The trip that the player is watching. It's no part of the plan, so it isn't undone or saved.
+import ../rules/miss_report { TripId }
+import ../rules/near_miss { NearMiss }
+import ./planner
+
+pub var trip: TripId? = none
+
+pub live fate = @trip.map(it => planner.fates[it.resident][it.index])
+pub live miss: NearMiss? = if @fate is some(:missed_by(nearest)) { nearest } else { none }
+
+pub fn start(chosen: TripId) { @trip = chosen }
+
+pub fn stop() { @trip = none }
