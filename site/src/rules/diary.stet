@@ -4,23 +4,31 @@ import ./harbor { Harbor }
 import ./journey { Journey, Trip }
 import ./verdict { lateness }
 
-pub data Entry { tick: Int, text: Text, is_trouble: Bool = false }
+// If the entry tells how a trip ended, `ended_trip` is that trip's place in the journey.
+pub data Entry { tick: Int, text: Text, is_trouble: Bool = false, ended_trip: Size? = none }
 
 pub fn diary(harbor: Harbor, journey: Journey, day: Day) -> List<Entry> {
-  journey.trips.filter(trip => trip.day == day).flat_map(trip => {
-    arrival = trip.arrival else return [giving_up(harbor, journey.places[trip.start], trip)]
-    crossings(harbor, journey.places, trip.start, arrival) + arriving(trip, arrival)
-  })
+  var entries = List<Entry>()
+  for index, trip in journey.trips {
+    if trip.day != day { continue }
+    if trip.arrival is some(tick) {
+      entries += crossings(harbor, journey.places, trip.start, tick) + arriving(trip, index, tick)
+    } else {
+      entries.push(giving_up(harbor, journey.places[trip.start], trip, index))
+    }
+  }
+
+  entries
 }
 
-fn giving_up(harbor: Harbor, here: Size, trip: Trip) -> Entry {
+fn giving_up(harbor: Harbor, here: Size, trip: Trip, index: Size) -> Entry {
   text = if trip.errand is none {
     "No way home tonight. I'll have to sleep aboard {harbor.districts[here].name}."
   } else {
     "No way to reach {harbor.districts[trip.goal].name}, even by {time_text(trip.deadline)}."
   }
 
-  Entry { tick: trip.start, text, is_trouble: true }
+  Entry { tick: trip.start, text, is_trouble: true, ended_trip: index }
 }
 
 fn crossings(harbor: Harbor, places: [Size], start: Size, arrival: Size) -> List<Entry> {
@@ -40,16 +48,16 @@ fn crossings(harbor: Harbor, places: [Size], start: Size, arrival: Size) -> List
   entries
 }
 
-fn arriving(trip: Trip, tick: Size) -> List<Entry> {
+fn arriving(trip: Trip, index: Size, tick: Size) -> List<Entry> {
   is_trouble = lateness(trip) > 0
   how_late = if is_trouble { ", {duration_text(lateness(trip))} late" } else { "" }
   errand = trip.errand else {
     text = if tick == trip.start { "Stayed at home." } else { "Home again{how_late}." }
-    return [Entry { tick, text, is_trouble }]
+    return [Entry { tick, text, is_trouble, ended_trip: index }]
   }
 
   [
-    Entry { tick, text: "At {errand.purpose.place}{how_late}.", is_trouble },
+    Entry { tick, text: "At {errand.purpose.place}{how_late}.", is_trouble, ended_trip: index },
     Entry { tick: tick + errand.hours * ticks_per_hour, text: "Done with {errand.purpose.place}." },
   ]
 }

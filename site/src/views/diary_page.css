@@ -8,3 +8,5 @@ button {
   text-align: left;
 }
 .trouble { color: var(--bad) }
+.near { align-items: center }
+p { padding: 3px 4px; margin-left: 3rem }

@@ -1,8 +1,11 @@
 // The diary of the resident who's been picked out.
+import icons { Icon }
 import ../rules/clock { Day, time_text }
 import ../rules/diary { diary }
+import ../rules/miss_report { TripId, miss_text }
 import ../state/planner
 import ../state/playback
+import ./watching { start_watching }
 
 pub view DiaryPage(resident: Size) {
   <div class="both-days">
@@ -18,8 +21,20 @@ pub view DiaryPage(resident: Size) {
             <b>"{time_text(entry.tick)} "</b>
             {entry.text}
           </button>
+          if entry.ended_trip is some(index) { <Hindsight trip={TripId { resident, index }}/> }
         }
       </div>
     }
   </div>
+}
+
+view Hindsight(trip: TripId) {
+  match planner.fates[trip.resident][trip.index] {
+    :on_time => {}
+    :set_out_too_late => <p>"I set out too late to be on time."</p>
+    :missed_by(miss) => <button class="plain near" on.click={start_watching(trip, miss)}>
+      <Icon name={icons.eye}/>
+      "Near miss: {miss_text(planner.harbor, miss)}."
+    </button>
+  }
 }
