@@ -2,12 +2,12 @@
 import ../state/grip
 import ../state/planner
 import ../state/playback
-import ./marks { PilotsMarks }
-import ./names { RaftNames, name_places }
+import ./marks { PilotsMarks, marks_clear_of }
+import ./names { RaftNames, name_places, names_on_deck }
 import ./people { People }
 import ./rafts { Deck }
 import ./scene { Spot, chain_path, raft_spots }
-import ./tackle { Anchor, Clearances, Swing, grab, pointed_at }
+import ./tackle { Anchor, Clearances, Swing, buoys, grab, pointed_at }
 import ./water { Water, chart_height, chart_width, margin }
 import ./weather { Current, Nightfall, darkness }
 
@@ -25,7 +25,11 @@ fn drag(event: PointerEvent) {
 
 pub view Chart() {
   live spots = raft_spots(planner.forecast.frames, playback.time)
-  live names = name_places(@spots)
+
+  // Each kind of word keeps clear of those before it.
+  live fixtures = buoys() + names_on_deck(@spots)
+  live advice = marks_clear_of(@fixtures)
+  live names = name_places(@spots, @fixtures + @advice.flat_map(mark => [mark.sign, mark.words]))
 
   <svg
     id="chart"
@@ -62,6 +66,6 @@ pub view Chart() {
     }
     <People spots={@spots}/>
     <RaftNames spots={@spots} places={@names}/>
-    <PilotsMarks/>
+    <PilotsMarks marks={@advice}/>
   </svg>
 }

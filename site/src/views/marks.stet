@@ -4,7 +4,6 @@ import ../state/pilot
 import ../state/planner
 import ../state/screen
 import ./room { Patch, find_room }
-import ./tackle { buoys }
 
 const crosshairs = "M-26 0h16M10 0h16M0-26v16M0 10v16"
 const cross = "M-9-9l18 18M9-9l-18 18"
@@ -23,10 +22,9 @@ fn magnified(meters: Int) -> Int { (F64(meters) * @magnification).ceil().to_int_
 // `warning` has a text for each line, and none if the spot is free.
 pub data Mark { key raft: Size, advice: Text, warning: List<Text>, sign: Patch, words: Patch }
 
-pub live marks = laid_out()
-
-fn laid_out() -> List<Mark> {
-  var taken = buoys() + pilot.marks.map(raft => sign_of(raft)), found = List<Mark>()
+pub fn marks_clear_of(take taken: List<Patch>) -> List<Mark> {
+  taken += pilot.marks.map(raft => sign_of(raft))
+  var found = List<Mark>()
   for raft in pilot.marks {
     advice = "{planner.harbor.districts[raft].name}, {planner.harbor.pilots_plan[raft].chain} m"
     (sign, warning) = (sign_of(raft), warning_of(raft))
@@ -58,8 +56,8 @@ fn warning_of(raft: Size) -> List<Text> {
   pieces.chunks(2).map(pair => pair.join(" "))
 }
 
-pub view PilotsMarks() {
-  for mark in @marks {
+pub view PilotsMarks(marks: [Mark]) {
+  for mark in marks {
     (sign, words) = (mark.sign, mark.words)
     is_blocked = not mark.warning.is_empty()
     <g class="mark" class.blocked={is_blocked} transform="translate({sign.x} {sign.y})">

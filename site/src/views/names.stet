@@ -2,23 +2,33 @@
 // in the nearest place where it hides no anchor, no mark and no other name.
 import ../state/planner
 import ../state/screen
-import ./marks
-import ./rafts { Plate, plate_height, plate_width }
+import ./rafts { Plate, plate_drop, plate_height, plate_width }
 import ./room { Patch, find_room }
 import ./scene { Spot }
-import ./tackle { buoys, grab }
+import ./tackle { grab }
 
 const magnification = 2.7
 
-fn half_of(size: Int) -> Int {
-  (F64(size + 2) * magnification / 2.0).ceil().to_int_clamped()
+fn half_of(size: Int, scale: F64) -> Int { (F64(size + 2) * scale / 2.0).ceil().to_int_clamped() }
+
+// The room that a plate needs, with its middle at this spot.
+pub fn plate_patch(text: Str, spot: Spot, scale: F64) -> Patch {
+  (half_width, half_height) = (half_of(plate_width(text), scale), half_of(plate_height, scale))
+  Patch { ..spot.patch(0), half_width, half_height }
+}
+
+// Where the names are on a wide screen. They can't give way there, so other words have to.
+pub fn names_on_deck(spots: [Spot]) -> List<Patch> {
+  if screen.is_narrow { return [] }
+  List.filled_by(spots.size, raft => {
+    middle = Spot { ..spots[raft], y: spots[raft].y + F64(plate_drop) }
+    plate_patch(planner.harbor.districts[raft].name, middle, 1.0)
+  })
 }
 
 // On a wider screen there are none, since the names fit on the decks.
-pub fn name_places(spots: [Spot]) -> List<Patch> {
+pub fn name_places(spots: [Spot], take taken: List<Patch>) -> List<Patch> {
   if not screen.is_narrow { return [] }
-  var taken = buoys()
-  for mark in marks.marks { taken.extend([mark.sign, mark.words]) }
 
   // A name may lie over the rim of a deck, but not over its middle.
   for raft, district in planner.harbor.districts {
@@ -27,10 +37,8 @@ pub fn name_places(spots: [Spot]) -> List<Patch> {
 
   var found = List<Patch>()
   for raft, district in planner.harbor.districts {
-    (half_width, half_height) = (half_of(plate_width(district.name)), half_of(plate_height))
-    middle = spots[raft].patch(0)
-    place =
-      find_room(Patch { x: middle.x, y: middle.y + half_height, half_width, half_height }, taken)
+    middle = plate_patch(district.name, spots[raft], magnification)
+    place = find_room(Patch { ..middle, y: middle.y + middle.half_height }, taken)
     taken.push(place)
     found.push(place)
   }

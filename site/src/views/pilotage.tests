@@ -160,6 +160,20 @@ test "a mark's words aren't cut off by the chart's edge, and hide no others and 
   }
 }
 
+test "on a wide screen, a mark's words keep off the rafts' names as the tide turns" {
+  set_time_limit(120s)
+  tab = open_harbor(each("Eelgrass Bay", "Grand Roads"))
+  while tab.is_enabled("Ask the pilot") { tab.click("Ask the pilot") }
+
+  for tick in 24..174 by 15 {
+    tab.type("Time", "{tick}")
+    names = tab.bounding_boxes(css(".raft .plate"))
+    for words in tab.bounding_boxes(css(".mark .words")) {
+      expect not names.any(name => name.overlaps(words))
+    }
+  }
+}
+
 test "the pilot runs out of advice, and keeps it to its own harbor" {
   tab = open_tab("/")
   tab.click("Ask the pilot")

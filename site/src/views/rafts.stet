@@ -27,12 +27,15 @@ pub view Deck(district: District, spot: Spot, is_selected: Bool, ...g) {
     <path class="planks" d={planks(district.radius)}/>
     <g transform="translate(0 13)"><Building kind={district.kind}/></g>
     if not screen.is_narrow {
-      <g transform="translate(0 26)"><Plate name={district.name}/></g>
+      <g transform="translate(0 {plate_drop})"><Plate name={district.name}/></g>
     }
   </g>
 }
 
 pub const plate_height = 18
+
+// How far below the middle of its deck a name is, on a wide screen.
+pub const plate_drop = 26
 
 pub fn plate_width(name: Str) -> Int { 10 + 7 * name.size }
 
