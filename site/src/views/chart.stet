@@ -2,8 +2,9 @@
 import ../state/grip
 import ../state/planner
 import ../state/playback
-import ./marks { PilotsMarks, marks_clear_of }
+import ./marks { PilotsMarks, marks_clear_of, signs }
 import ./names { RaftNames, name_places, names_on_deck }
+import ./outlines { OutlineLabels, Outlines, labels_clear_of }
 import ./people { People }
 import ./rafts { Deck }
 import ./scene { Spot, chain_path, raft_spots }
@@ -27,9 +28,11 @@ pub view Chart() {
   live spots = raft_spots(planner.forecast.frames, playback.time)
 
   // Each kind of word keeps clear of those before it.
-  live fixtures = buoys() + names_on_deck(@spots)
-  live advice = marks_clear_of(@fixtures)
-  live names = name_places(@spots, @fixtures + @advice.flat_map(mark => [mark.sign, mark.words]))
+  live fixtures = buoys() + signs() + names_on_deck(@spots)
+  live labels = labels_clear_of(@fixtures)
+  live taken = @fixtures + @labels.flat_map(label => [label.subject, label.place])
+  live advice = marks_clear_of(@taken)
+  live names = name_places(@spots, @taken + @advice.flat_map(mark => [mark.sign, mark.words]))
 
   <svg
     id="chart"
@@ -51,7 +54,7 @@ pub view Chart() {
       <circle class="orbit" cx={mooring.x} cy={mooring.y} r={mooring.chain}/>
       <path class="chain" d={chain_path(Spot.of(mooring.anchor()), @spots[raft], mooring.chain)}/>
     }
-    <Swing names={@names}/>
+    <Swing names={@names + @labels.map(label => label.place)}/>
     for raft, district in planner.harbor.districts key raft {
       <Deck
         district={district}
@@ -61,11 +64,13 @@ pub view Chart() {
         on.pointermove={}
       />
     }
+    <Outlines labels={@labels}/>
     for raft, mooring in planner.moorings key raft {
       <Anchor raft={raft} mooring={mooring} spots={@spots}/>
     }
     <People spots={@spots}/>
     <RaftNames spots={@spots} places={@names}/>
+    <OutlineLabels labels={@labels}/>
     <PilotsMarks marks={@advice}/>
   </svg>
 }

@@ -22,8 +22,9 @@ fn magnified(meters: Int) -> Int { (F64(meters) * @magnification).ceil().to_int_
 // `warning` has a text for each line, and none if the spot is free.
 pub data Mark { key raft: Size, advice: Text, warning: List<Text>, sign: Patch, words: Patch }
 
+pub fn signs() -> List<Patch> { pilot.marks.map(raft => sign_of(raft)) }
+
 pub fn marks_clear_of(take taken: List<Patch>) -> List<Mark> {
-  taken += pilot.marks.map(raft => sign_of(raft))
   var found = List<Mark>()
   for raft in pilot.marks {
     advice = "{planner.harbor.districts[raft].name}, {planner.harbor.pilots_plan[raft].chain} m"
