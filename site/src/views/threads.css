@@ -31,6 +31,18 @@ h2 { margin-right: auto; padding-right: 12px; font-size: 1.2rem }
 .late { fill: var(--sheet); stroke: currentColor; stroke-width: 2 }
 .moon { fill: currentColor; stroke: var(--sheet); stroke-width: 1.2 }
 
+.shortfall { fill: var(--sheet); stroke: var(--bad); stroke-width: 1.8 }
+.backing { stroke: var(--sheet); stroke-width: 7 }
+.dots { stroke-width: 3; stroke-dasharray: 0 5; stroke-linecap: round }
+.gap {
+  fill: var(--bad);
+  font-size: 12px;
+  font-weight: 700;
+  stroke: var(--sheet);
+  stroke-width: 4;
+  paint-order: stroke;
+}
+
 ul {
   display: flex;
   flex-wrap: wrap;

@@ -6,6 +6,7 @@ import ../rules/verdict { Verdict, bedtime, lateness }
 import ../state/following
 import ../state/planner
 import ../state/playback
+import ../state/watch
 import ./diary_page { DiaryPage }
 import ./loom { Loom, tick_at, top, width, x_at, x_of }
 import ./people { NameTag, color_of }
@@ -59,6 +60,7 @@ pub view Threads() {
           <Thread index={index} journey={journey}/>
         }
         <path class="now" d="M {x_at(playback.time).to_fixed(1)} {top - 4} V {@layout.height()}"/>
+        <WatchedStep/>
       </svg>
     </div>
     <Legend/>
@@ -161,6 +163,26 @@ view Thread(index: Size, journey: Journey) {
   </g>
 }
 
+// The step that the watched resident couldn't take. It's drawn over the line for the time, which
+// starts out in the same place.
+view WatchedStep() {
+  trip = watch.trip else return
+  miss = watch.miss else return
+  (from, to) = (@layout.y_of(miss.from, trip.resident), @layout.y_of(miss.to, trip.resident))
+
+  <Shortfall x={x_of(miss.tick)} from={from} to={to}/>
+  <text class="gap" x={x_of(miss.tick) + 8} y={(from + to) / 2 + 4}>"{miss.gap} m apart"</text>
+}
+
+// A real crossing is a solid, slanting line, so this is a dotted, upright one between diamonds.
+view Shortfall(x: Int, from: Int, to: Int) {
+  <g class="shortfall">
+    <path class="backing" d="M {x} {from} V {to}"/>
+    <path class="dots" d="M {x} {from} V {to}"/>
+    for y in [from, to] { <path d="M {x} {y - 4} l 4 4 l -4 4 l -4 -4 z"/> }
+  </g>
+}
+
 view Flag(x: Int, y: Int) { <path class="due" d="M {x} {y} h 5 l -5 7 l -5 -7 z"/> }
 
 view Cross(x: Int, y: Int) {
@@ -182,6 +204,9 @@ view Legend() {
     <Key label="Late"><circle class="late" cx="10" cy="10" r="4"/></Key>
     <Key label="Never came"><Cross x={10} y={10}/></Key>
     <Key label="Stranded overnight"><Moon x={10} y={10}/></Key>
+    if watch.trip is not none {
+      <Key label="Near miss"><Shortfall x={10} from={4} to={16}/></Key>
+    }
   </ul>
 }
 

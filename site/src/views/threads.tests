@@ -2,6 +2,7 @@
 // Works from 57 and from 206. The Rope Works meets Tally House from 63. Tuesday is 298 ticks later.
 // Tick t is drawn at x = 122 + 2t, and resident n on raft r at y = 31 + 39r + 5n.
 import test_tabs { css, open_tab }
+import ./watching { adas_miss }
 
 with test_tabs
 
@@ -44,6 +45,19 @@ test "errands that are missed are crossed out" {
   expect tab.count(css(".thread .missed")) == 0
   tab.type("Chain of Kipper Row", "20")
   expect tab.count(css("[data-name=Ada] .missed")) == 2 and tab.count(css(".thread .missed")) == 12
+}
+
+test "the watched near miss is marked between its two lanes, and no thread crosses there" {
+  tab = open_tab("/")
+  thread = tab.attribute(css("[data-name=Ada] .line"), "d")
+  tab.click(adas_miss)
+  expect tab.attribute(css("#threads .dots"), "d") == "M 534 70 V 148"
+  expect tab.attribute(css("[data-name=Ada] .line"), "d") == thread
+  tab.type("Chain of Kipper Row", "195")
+  expect tab.attribute(css("#threads .dots"), "d") == "M 528 70 V 31"
+  expect tab.texts(css("#threads .gap")) == ["15 m apart"]
+  tab.type("Chain of Kipper Row", "240")
+  expect tab.count(css("#threads .shortfall, #threads .gap")) == 0
 }
 
 test "a resident can be picked out, and let go again" {
