@@ -5,11 +5,15 @@ import ../rules/clock { last_tick }
 const label_width = 122
 const tick_width = 2
 const lane_padding = 7
+const caption_height = 24
+const letter_width = 7
 
 pub const top = 24
+pub const row_height = 17
 pub const width = label_width + last_tick * tick_width + 16
 
-pub data Loom { rafts: Size, residents: Size }
+// Under the lanes, each of the `partners` that the selected raft meets has a row.
+pub data Loom { rafts: Size, residents: Size, partners: Size }
 
 pub fn x_of(tick: Int) -> Int { label_width + tick * tick_width }
 pub fn x_at(time: F64) -> F64 { F64(label_width) + time * F64(tick_width) }
@@ -25,7 +29,8 @@ fn Loom.spacing(self) -> Int {
 pub fn Loom.lane_height(self) -> Int { (@residents - 1) * @spacing() + 2 * lane_padding }
 pub fn Loom.lane_top(self, raft: Int) -> Int { top + raft * @lane_height() }
 pub fn Loom.lane_middle(self, raft: Int) -> Int { @lane_top(raft) + @lane_height() / 2 }
-pub fn Loom.height(self) -> Int { @lane_top(@rafts) }
+pub fn Loom.row_top(self, row: Int) -> Int { @lane_top(@rafts) + caption_height + row * row_height }
+pub fn Loom.height(self) -> Int { @row_top(@partners) }
 
 pub fn Loom.y_of(self, raft: Int, resident: Int) -> Int {
   @lane_top(raft) + lane_padding + resident * @spacing()
@@ -42,3 +47,19 @@ pub fn Loom.thread(self, resident: Int, places: [Size]) -> Text {
 
   "{path} H {x_of(places.size - 1)}"
 }
+
+// Where to write a name on bars that begin at these ticks. Bars that are too close together to have
+// one each share the first's.
+pub fn name_starts(name: Str, ticks: [Size]) -> List<Int> {
+  room = name.size * letter_width
+  var starts = List<Int>()
+  for tick in ticks {
+    x = min(x_of(tick) + 3, width - room)
+    if starts.last() is some(earlier) and x < earlier + room { continue }
+    starts.push(x)
+  }
+
+  starts
+}
+
+expect name_starts("Old Tub", [0, 24, 25, 570, 575]) == [125, 175, 1241]

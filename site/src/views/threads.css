@@ -9,12 +9,15 @@ h2 { margin-right: auto; padding-right: 12px; font-size: 1.2rem }
 .edge { stroke: var(--ruling) }
 .time { fill: var(--faded-ink); font-size: 11px; text-anchor: middle }
 .dawn { fill: var(--ink); font-weight: 700 }
-.lane { fill: var(--ink); font-size: 13px; font-weight: 600 }
+.lane, .caption { fill: var(--ink); font-size: 13px; font-weight: 600 }
 .now { stroke: var(--ink); stroke-width: 1.5 }
 
-.meeting rect { fill: #f2c14e55 }
+.meeting rect, .partner rect { fill: #f2c14e66; stroke: #c4921a; stroke-width: 0.8 }
 .meeting path { stroke: #dca92e; stroke-dasharray: 2 2 }
-.elsewhere { opacity: 0.5 }
+.elsewhere { opacity: 0.35 }
+.elsewhere rect { stroke: none }
+.partner text { fill: var(--ink); font-size: 11px }
+.partner .row-name { font-size: 12px }
 .due { fill: var(--ink) }
 
 .thread { transition: opacity 0.2s }

@@ -1,6 +1,7 @@
 // Each resident's journey, drawn as a thread through time.
 import ../rules/clock { Day, last_tick, ticks_per_hour, time_text }
 import ../rules/journey { Journey }
+import ../rules/logbook { Meeting }
 import ../rules/resident { bedtime_hour, waking_hour }
 import ../rules/verdict { Verdict, bedtime, lateness }
 import ../state/following
@@ -8,7 +9,7 @@ import ../state/planner
 import ../state/playback
 import ../state/watch
 import ./diary_page { DiaryPage }
-import ./loom { Loom, tick_at, top, width, x_at, x_of }
+import ./loom { Loom, name_starts, row_height, tick_at, top, width, x_at, x_of }
 import ./people { NameTag, color_of }
 
 // These are the hours from bedtime to waking.
@@ -18,9 +19,21 @@ const nights = [
   (Day.tuesday.at(bedtime_hour), last_tick),
 ]
 
+live meetings = planner.forecast.logbook.meetings()
+
+// Whether this is a meeting of the selected raft with `partner`.
+fn is_with(meeting: Meeting, partner: Size) -> Bool {
+  meeting.pair == (min(planner.selected, partner), max(planner.selected, partner))
+}
+
+live partners = List
+  .filled_by(planner.harbor.districts.size, raft => Size(raft))
+  .filter(raft => @meetings.any(meeting => is_with(meeting, raft)))
+
 live layout = Loom {
   rafts: planner.harbor.districts.size,
   residents: planner.harbor.residents.size,
+  partners: @partners.size,
 }
 
 pub view Threads() {
@@ -55,6 +68,7 @@ pub view Threads() {
         <Hours/>
         <Lanes/>
         <Meetings/>
+        <Partners/>
         <Deadlines/>
         for index, journey in planner.forecast.journeys key index {
           <Thread index={index} journey={journey}/>
@@ -100,26 +114,61 @@ view Lanes() {
 }
 
 // A meeting is a patch in each raft's lane, and a tie between the two. A busy harbor has dozens, so
-// those of the selected raft stand out.
+// those of the selected raft stand out, and its lane has a stripe for each partner.
 view Meetings() {
-  live meetings = planner.forecast.logbook.meetings()
-
   for i, meeting in @meetings key i {
     (left, right) = (x_of(meeting.from), x_of(meeting.until))
     (upper, lower) = meeting.pair
-    <g class="meeting" class.elsewhere={not meeting.involves(planner.selected)}>
+    row = @partners.find_where(partner => is_with(meeting, partner))
+    room = F64(@layout.lane_height() - 6)
+    <g class="meeting" class.elsewhere={row is none}>
       <path d="M {(left + right) / 2} {@layout.lane_top(upper + 1) - 3} V {@layout.lane_top(lower) + 3}"/>
       for raft in [upper, lower] {
+        (stripe, height) = match row {
+          some(it) if raft == planner.selected => (F64(it), room / F64(@partners.size))
+          else => (0.0, room)
+        }
+
         <rect
           x={left}
-          y={@layout.lane_top(raft) + 3}
+          y={F64(@layout.lane_top(raft) + 3) + stripe * height}
           width={right - left}
-          height={@layout.lane_height() - 6}
-          rx="4"
+          height={height}
+          rx="3"
         />
       }
     </g>
   }
+}
+
+// The selected raft's meetings again, where no thread hides their names.
+view Partners() {
+  <text class="caption" y={@layout.row_top(0) - 7}>
+    "{planner.harbor.districts[planner.selected].name} touches"
+    if @partners.is_empty() { " no other raft." } else { ":" }
+  </text>
+  for row, partner in @partners key partner { <Partner raft={partner} y={@layout.row_top(row)}/> }
+}
+
+// Each bar is named as well as its row, since a phone scrolls the rows' names out of sight.
+view Partner(raft: Size, y: Int) {
+  live name = planner.harbor.districts[raft].name
+  live own = @meetings.filter(meeting => is_with(meeting, raft))
+
+  <g class="partner" transform="translate(0 {y})">
+    <text class="row-name" x="10" y="11">{@name}</text>
+    for meeting in @own key meeting.from {
+      <rect
+        x={x_of(meeting.from)}
+        width={x_of(meeting.until) - x_of(meeting.from)}
+        height={row_height - 3}
+        rx="3"
+      />
+    }
+    for x in name_starts(@name, @own.map(meeting => meeting.from)) {
+      <text x={x} y="11">{@name}</text>
+    }
+  </g>
 }
 
 view Deadlines() {
