@@ -67,6 +67,6 @@ aside .row > button:not(.onward) { border-color: var(--ruling); background-color
   main > header { justify-content: space-between; column-gap: 0 }
   h1 { font-size: 1.3rem }
   h1 i { font-size: 0.9rem }
-  [role="tablist"] { order: 1; width: 100% }
+  [role="tablist"] { order: 1; flex-wrap: wrap; row-gap: 0; width: 100% }
   .desk, .both-days { grid-template-columns: minmax(0, 1fr) }
 }

@@ -17,6 +17,17 @@ test "the largest harbor fits a phone and a tablet" {
   }
 }
 
+test "on a phone, the page opens with every harbor's tab in sight" {
+  tab = open_tab("/")
+  width = each(320, 390)
+  tab.resize(width, 800)
+  tab.click(role(:tab, "Grand Roads"))
+  tab.reload()
+  for box in tab.bounding_boxes(role(:tab)) {
+    expect box.x >= 0.0 and box.x + box.width <= F64(width)
+  }
+}
+
 test "clicking, typing and reloading at random never breaks the page" {
   set_time_limit(120s)
   open_tab("/").run_random_steps(80)
