@@ -5,8 +5,11 @@ import ./journey { Trip }
 import ./logbook { Logbook }
 import ./outcome { Outcome }
 import ./reach { first_chances, last_chances }
+import ./resident { Resident }
 import ./route { can_reach }
 import ./verdict { due_tick, lateness }
+
+part proofs/near_miss
 
 // A step from one raft to another during a tick, over `gap` meters of water. The fields are in the
 // order that decides which of two is nearer.
@@ -19,11 +22,10 @@ pub type Fate = on_time | set_out_too_late | missed_by(NearMiss)
 // Someone on the raft `from` at the tick `start` has to be on `goal` by the tick `due`.
 pub data Need { from: Size, start: Size, goal: Size, due: Int }
 
-pub fn Need.of(places: [Size], trip: Trip) -> Need {
-  claim result.from == places[trip.start] and result.start == trip.start
-  claim result.goal == trip.goal and result.due == trip.day.at(trip.errand?.due_hour else 24)
-
-  Need { from: places[trip.start], start: trip.start, goal: trip.goal, due: due_tick(trip) }
+// Midnight is written out, so that a slip in the code's constant isn't repeated.
+pub spec fn Need.of(places: [Size], trip: Trip) -> Need {
+  due = trip.day.at(trip.errand?.due_hour else 24)
+  Need { from: places[trip.start], start: trip.start, goal: trip.goal, due }
 }
 
 pub spec fn Need.is_met(self, logbook: Logbook) -> Bool {
@@ -93,6 +95,17 @@ fn nearest_step(outcome: Outcome, need: Need) -> NearMiss {
   for a in 0..first.size {
     for b in 0..last.size {
       for tick in first[a]..last[b] {
+        invariant need.is_saved_by(outcome.logbook, nearest.tick, nearest.from, nearest.to)
+        invariant nearest.gap == gap_at(outcome, nearest.tick, nearest.from, nearest.to)
+        invariant every left in 0..first.size {
+          every reached in 0..last.size {
+            every time in first[left]..last[reached] {
+              is_done = (left, reached, time) < (a, b, tick)
+              if is_done { nearest.is_as_near_as(outcome, time, left, reached) }
+            }
+          }
+        }
+
         step = step_at(outcome, tick, a, b)
         if step < nearest { nearest = step }
       }
@@ -118,10 +131,11 @@ pub spec fn Fate.is_fair(self, outcome: Outcome, places: [Size], trip: Trip) -> 
 }
 
 fn Fate.of(outcome: Outcome, places: [Size], trip: Trip) -> Fate {
+  require trip.start < places.size
   claim result.is_fair(outcome, places, trip)
 
   if trip.arrival is not none and lateness(trip) == 0 { return :on_time }
-  need = Need.of(places, trip)
+  need = Need { from: places[trip.start], start: trip.start, goal: trip.goal, due: due_tick(trip) }
   if need.start >= need.due { :set_out_too_late } else { :missed_by(nearest_step(outcome, need)) }
 }
 
@@ -135,4 +149,55 @@ pub fn fates_of(outcome: Outcome) -> List<List<Fate>> {
   }
 
   outcome.journeys.map(journey => journey.trips.map(trip => Fate.of(outcome, journey.places, trip)))
+}
+
+// `amended` is the logbook as it would be, had the decks `a` and `b` also touched at this tick.
+pub spec fn adds_touch(amended: Logbook, logbook: Logbook, tick: Int, a: Size, b: Size) -> Bool {
+  every time: Int {
+    every one: Size {
+      every other: Size {
+        is_added = time == tick and ((one == a and other == b) or (one == b and other == a))
+        amended.joins(time, one, other) == (logbook.joins(time, one, other) or is_added)
+      }
+    }
+  }
+}
+
+// The harm, in a planner's terms: being sent to close a gap that isn't there, that wouldn't help,
+// or that's wider than another which would. This tries any one touch that the logbook might gain.
+pub proof fn no_near_miss_misleads(
+  outcome: Outcome,
+  resident: Resident,
+  who: Size,
+  index: Size,
+  miss: NearMiss,
+  amended: Logbook,
+  tick: Size,
+  a: Size,
+  b: Size,
+) {
+  require who < outcome.journeys.size and index < outcome.journeys[who].trips.size
+
+  spec journey = outcome.journeys[who]
+
+  require journey.belongs_to(resident)
+  require Fate.missed_by(miss).is_fair(outcome, journey.places, journey.trips[index])
+  require a < outcome.rafts.size and b < outcome.rafts.size
+  require adds_touch(amended, outcome.logbook, tick, a, b)
+
+  spec need = Need.of(journey.places, journey.trips[index])
+  claim not need.is_met(outcome.logbook)
+  claim if (tick, a, b) == (miss.tick, miss.from, miss.to) {
+    need.is_met(amended) and a != b and not outcome.logbook.joins(tick, a, b)
+  }
+
+  claim if need.is_met(amended) { miss.gap <= gap_at(outcome, tick, a, b) }
+
+  one_more_touch(amended, outcome.logbook, tick, a, b, need.from, need.start, need.goal, need.due)
+  if need.is_saved_by(outcome.logbook, tick, b, a) { gaps_go_both_ways(outcome, tick, a, b) }
+  if a == b or outcome.logbook.joins(tick, a, b) {
+    if need.is_saved_by(outcome.logbook, tick, a, b) {
+      ways_join_up(outcome.logbook, need.from, need.start, b, tick + 1, need.goal, need.due)
+    }
+  }
 }

@@ -3,6 +3,8 @@
 import ./logbook { Logbook }
 import ./route { can_reach }
 
+part proofs/reach
+
 // The first tick at which someone who sets out from `from` could be on each raft. It's after `due`
 // for a raft that's out of reach.
 pub fn first_chances(logbook: Logbook, from: Size, start: Size, due: Int) -> List<Int> {
@@ -17,7 +19,22 @@ pub fn first_chances(logbook: Logbook, from: Size, start: Size, due: Int) -> Lis
   var first = List.filled(logbook.raft_count, due + 1)
   first[from] = start
   for tick in start..due {
-    for (a, b) in logbook.touching[tick] {
+    invariant first.size == logbook.raft_count and every raft in 0..first.size {
+      (start <= first[raft] <= tick or first[raft] == due + 1) and every past in start..=tick {
+        can_reach(logbook, from, start, raft, past) == (first[raft] <= past)
+      }
+    }
+
+    spec before = first
+    for at, (a, b) in logbook.touching[tick] {
+      invariant first.size == before.size and every raft in 0..first.size {
+        is_boarded = any it in logbook.touching[tick][..at] {
+          (it.0 == raft and before[it.1] <= tick) or (it.1 == raft and before[it.0] <= tick)
+        }
+
+        first[raft] == if before[raft] > tick and is_boarded { tick + 1 } else { before[raft] }
+      }
+
       if first[a] <= tick < first[b] { first[b] = tick + 1 }
       if first[b] <= tick < first[a] { first[a] = tick + 1 }
     }
@@ -40,7 +57,26 @@ pub fn last_chances(logbook: Logbook, goal: Size, start: Size, due: Int) -> List
   var last = List.filled(logbook.raft_count, start - 1)
   last[goal] = due
   for tick in reverse start..due {
-    for (a, b) in logbook.touching[tick] {
+    invariant last.size == logbook.raft_count and every raft in 0..last.size {
+      (tick <= last[raft] <= due or last[raft] == start - 1) and every later in tick..=due {
+        can_reach(logbook, raft, later, goal, due) == (later <= last[raft])
+      }
+    }
+
+    prove every raft: Size { begins_with_a_step(logbook, raft, tick, goal, due) } by {
+      first_step(logbook, raft, tick, goal, due)
+    }
+
+    spec before = last
+    for at, (a, b) in logbook.touching[tick] {
+      invariant last.size == before.size and every raft in 0..last.size {
+        leads_on = any it in logbook.touching[tick][..at] {
+          (it.0 == raft and before[it.1] > tick) or (it.1 == raft and before[it.0] > tick)
+        }
+
+        last[raft] == if before[raft] < tick and leads_on { tick } else { before[raft] }
+      }
+
       if last[b] < tick < last[a] { last[b] = tick }
       if last[a] < tick < last[b] { last[a] = tick }
     }
