@@ -50,12 +50,15 @@ don't tangle.
   list's order of the raft left and of the raft reached. A failed trip that began at or after its
   due time has none: it set out too late.
 - **The Gazette's near misses** are in that order, with one line for each, and three to a day until
-  you ask for more. A line watches its first resident's first trip with that near miss.
-- **The selected raft's meetings** each say which raft they're with.
+  you ask for more. A line watches its first resident's first trip with that near miss. If only
+  one day has any, the other says "None."
+- **The selected raft's meetings** are outlined among the threads. Under the lanes they're drawn
+  again, in a named row for each raft that it meets.
 - **The pilot's words** keep off the rafts' names.
 - **On a phone,** the rafts' names are drawn large, each in the nearest place that has room, and
   every harbor's tab is in sight.
-- **An hour's mark is left out** if it would overlap an earlier one, or one of those large names.
+- **An hour's mark is left out** if it would overlap an earlier one, one of those large names, or an
+  outline's label.
 
 ### Proved
 
@@ -72,6 +75,9 @@ don't tangle.
 | A day is good exactly when every errand was made on time and the resident was home by midnight. A harbor is solved exactly when everyone has two good days. | verdict |
 | Each resident is in one notice a day, and all who had a good day share the last. Those listed as sleeping out are exactly those who aren't home at 04:00, each with the raft that they're on. | verdict, report |
 | The headline names the sleepers, or counts them if there are over three. It says that all is well exactly when the harbor is solved. | report |
+| Exactly the failed trips that began before they were due have a near miss. The other failed trips set out too late. | near_miss |
+| A near miss's decks aren't recorded as touching at its tick. Had they been, there'd have been a way to be on time, and no one touch over a smaller gap would give one. Its gap is measured, and ties are broken, as the rules above say. | reach, near_miss |
+| Each of a day's near misses has one line, in that order. A line has just those who had it, once each and in the harbor's order, and its trip is the first such of the first of them. | miss_report |
 | A plan is lawful exactly when it moors every district, its anchors are on the 10 m grid, 180 m apart, 60 m from the shore and outside the reserves, its chains go in steps of 5 m, and no fixed mooring has changed. A movable anchor that's dropped on a lawful spot lands there. | plan |
 | If there's a free spot in an arrow's direction, a step takes a movable anchor to the nearest one, over anything in the way. | plan |
 | Of the rafts that aren't marked or moored as the pilot would have them, the pilot picks the first whose spot is free, or else the first. | advice |
@@ -92,16 +98,20 @@ These are only tested:
 - **Where an anchor lands** if it's dropped off the grid or on an unlawful spot.
 - **That the pilot's plans are lawful and solve their harbors,** and that none starts out solved.
   The proofs about marks take it that those plans are lawful.
-- **Where words go on the chart.** A mark's words, and a phone's large names, stay on the chart.
-  They keep clear of each other and of the anchors while there's room, so with many marks on a
-  phone, some lie well away, at the end of a line.
+- **Where words go on the chart.** A mark's words, the outlines' labels and a phone's large names
+  stay on the chart. They keep clear of each other, the anchors and the rafts' names while there's
+  room. So they shift as rafts pass, and with many marks on a phone, some lie well away, at the end
+  of a line.
+- **Watching a trip:** that it follows the plan, leaves the clock, Undo and storage alone, and ends
+  when it should.
 - **All that the page shows and does.** That includes the drawings, passing the plan in use to the
   rules, which plan Undo brings back, when a plan is kept, that "Back to my best" uses the best's
   plan, and the way that a link's text gets through the address and a plan through storage.
 
 As a second check, arrivals and verdicts are compared with a plain model, and decks are measured
 against each other and the shore. That's done on 250 fixed plans and on generated ones: near the
-pilot's, near the starting one, scattered over the harbor, and huddled together. Sessions of edits,
+pilot's, near the starting one, scattered over the harbor, and huddled together. Near misses are
+compared with a model of their own, on the starting plans and generated ones. Sessions of edits,
 links, Undo, going back to the best and reloads in two tabs are compared with a model of what's
 shown and what's saved.
 
@@ -123,8 +133,9 @@ other, one of the saves can be lost.
 ## The code
 
 In site/src, rules/ has plain functions with no vars or views, state/ has the vars, and views/ draws
-them. Start at rules/outcome.stet, which turns a plan into frames, a logbook and journeys. The
-lemmas that only serve a proof are in rules/proofs/.
+them. Start at rules/outcome.stet, which turns a plan into frames, a logbook and journeys.
+rules/near_miss.stet reads those, and can't change them. The lemmas that only serve a proof are in
+rules/proofs/.
 
 The page uses Stet's look, data table, tabs, dialog, toasts, tooltips, shortcuts, icons and undo. It
 leaves out extra/zoomable, since a drag and the arrow keys already move anchors on the chart, and

@@ -61,6 +61,7 @@ test "the help opens and closes" {
   tab = open_tab("/")
   tab.click("How to play")
   expect tab.is_visible("The moorings")
+  expect tab.has_text(role(:dialog), "Closing one gap may open another")
   tab.click("Back to the harbor")
   expect not tab.is_visible("The moorings")
 }

@@ -38,6 +38,14 @@ pub view Help() {
           "skip an errand if they'd be over {hours_of_grace} hours late. If there's no way home by "
           "four in the morning, they sleep where they are. Press a name to read that person's diary."
         </p>
+        <h3>"Near misses"</h3>
+        <p>
+          "If a trip is late or given up, the Gazette and the diary give its near miss: the smallest gap "
+          "between two decks where one step would have made it on time. A trip that set out too late "
+          "has none. Press a near miss to watch its trip. The chart outlines the two decks, and the line "
+          "below it follows the gap as you change the plan. Closing one gap may open another, so keep "
+          "an eye on the score."
+        </p>
         <h3>"The keys"</h3>
         <p>
           "The arrows move an anchor that has the focus, over anything in its way, and farther with "
