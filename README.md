@@ -53,7 +53,7 @@ don't tangle.
   you ask for more. A line watches its first resident's first trip with that near miss. If only
   one day has any, the other says "None."
 - **The selected raft's meetings** are outlined among the threads. Under the lanes they're drawn
-  again, in a named row for each raft that it meets.
+  again, in a named row for each other raft.
 - **The pilot's words** keep off the rafts' names.
 - **On a phone,** the rafts' names are drawn large, each in the nearest place that has room, and
   every harbor's tab is in sight.

@@ -12,8 +12,7 @@ pub const top = 24
 pub const row_height = 17
 pub const width = label_width + last_tick * tick_width + 16
 
-// Under the lanes, each of the `partners` that the selected raft meets has a row.
-pub data Loom { rafts: Size, residents: Size, partners: Size }
+pub data Loom { rafts: Size, residents: Size }
 
 pub fn x_of(tick: Int) -> Int { label_width + tick * tick_width }
 pub fn x_at(time: F64) -> F64 { F64(label_width) + time * F64(tick_width) }
@@ -29,8 +28,10 @@ fn Loom.spacing(self) -> Int {
 pub fn Loom.lane_height(self) -> Int { (@residents - 1) * @spacing() + 2 * lane_padding }
 pub fn Loom.lane_top(self, raft: Int) -> Int { top + raft * @lane_height() }
 pub fn Loom.lane_middle(self, raft: Int) -> Int { @lane_top(raft) + @lane_height() / 2 }
+
+// Under the lanes, every raft but the selected one has a row. So a drag never changes the height.
 pub fn Loom.row_top(self, row: Int) -> Int { @lane_top(@rafts) + caption_height + row * row_height }
-pub fn Loom.height(self) -> Int { @row_top(@partners) }
+pub fn Loom.height(self) -> Int { @row_top(@rafts - 1) }
 
 pub fn Loom.y_of(self, raft: Int, resident: Int) -> Int {
   @lane_top(raft) + lane_padding + resident * @spacing()

@@ -18,6 +18,7 @@ h2 { margin-right: auto; padding-right: 12px; font-size: 1.2rem }
 .elsewhere rect { stroke: none }
 .partner text { fill: var(--ink); font-size: 11px }
 .partner .row-name { font-size: 12px }
+.partner .never { fill: var(--faded-ink); font-style: italic }
 .due { fill: var(--ink) }
 
 .thread { transition: opacity 0.2s }

@@ -26,14 +26,15 @@ fn is_with(meeting: Meeting, partner: Size) -> Bool {
   meeting.pair == (min(planner.selected, partner), max(planner.selected, partner))
 }
 
-live partners = List
+live others = List
   .filled_by(planner.harbor.districts.size, raft => Size(raft))
-  .filter(raft => @meetings.any(meeting => is_with(meeting, raft)))
+  .filter(raft => raft != planner.selected)
+
+live partners = @others.filter(raft => @meetings.any(meeting => is_with(meeting, raft)))
 
 live layout = Loom {
   rafts: planner.harbor.districts.size,
   residents: planner.harbor.residents.size,
-  partners: @partners.size,
 }
 
 pub view Threads() {
@@ -144,10 +145,9 @@ view Meetings() {
 // The selected raft's meetings again, where no thread hides their names.
 view Partners() {
   <text class="caption" y={@layout.row_top(0) - 7}>
-    "{planner.harbor.districts[planner.selected].name} touches"
-    if @partners.is_empty() { " no other raft." } else { ":" }
+    "{planner.harbor.districts[planner.selected].name} touches:"
   </text>
-  for row, partner in @partners key partner { <Partner raft={partner} y={@layout.row_top(row)}/> }
+  for row, raft in @others key raft { <Partner raft={raft} y={@layout.row_top(row)}/> }
 }
 
 // Each bar is named as well as its row, since a phone scrolls the rows' names out of sight.
@@ -157,6 +157,7 @@ view Partner(raft: Size, y: Int) {
 
   <g class="partner" transform="translate(0 {y})">
     <text class="row-name" x="10" y="11">{@name}</text>
+    if @own.is_empty() { <text class="never" x={x_of(0) + 3} y="11">"never"</text> }
     for meeting in @own key meeting.from {
       <rect
         x={x_of(meeting.from)}

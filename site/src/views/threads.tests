@@ -37,10 +37,11 @@ test "the selected raft's meetings stand out" {
 test "each of the selected raft's meetings is named for the raft that it's with" {
   tab = open_tab("/")
   expect tab.texts(css(".caption, .row-name"))
-    == ["Kipper Row touches:", "Sprat School", "Rope Works"]
+    == ["Kipper Row touches:", "Tally House", "Sprat School", "Rope Works"]
   tab.click(css("li button", text: "Rope Works"))
   expect tab.texts(css(".caption, .row-name"))
-    == ["Rope Works touches:", "Kipper Row", "Tally House"]
+    == ["Rope Works touches:", "Kipper Row", "Tally House", "Sprat School"]
+  expect tab.texts(css(".partner:has(.never) .row-name")) == ["Sprat School"]
   expect tab.count(css(".partner rect")) == 8
   expect tab.texts(css(".partner:has(rect[x='236']) text[x='239']")) == ["Kipper Row"]
   expect tab.texts(css(".partner:has(rect[x='248'][width='26']) text[x='251']")) == ["Tally House"]
@@ -49,7 +50,7 @@ test "each of the selected raft's meetings is named for the raft that it's with"
   expect tab.attribute(css(".meeting rect[x='236'][y='144']"), "height") == "16.5"
   expect tab.attribute(css(".meeting rect[x='248'][y='160.5']"), "height") == "16.5"
   tab.type("Chain of Kipper Row", "20")
-  expect tab.texts(css(".caption, .row-name")) == ["Kipper Row touches no other raft."]
+  expect tab.count(css(".never")) == 3 and tab.count(css(".partner rect")) == 0
 }
 
 test "each lane is flagged where people are due" {
@@ -119,5 +120,5 @@ test "dragging along the threads sets the time" {
   tab.pointer_up()
   tab.point_at(css("#threads"), 900.0, 50.0)
   expect tab.texts(css(".clock")) == ["Tuesday 00:00"]
-  expect tab.attribute(css(".now"), "d") == "M 602.0 20 V 238"
+  expect tab.attribute(css(".now"), "d") == "M 602.0 20 V 255"
 }
