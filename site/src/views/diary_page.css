@@ -9,4 +9,4 @@ button {
 }
 .trouble { color: var(--bad) }
 .near { align-items: center }
-p { padding: 3px 4px; margin-left: 3rem }
+p { padding: 3px 10px; margin-left: 3rem }
