@@ -37,6 +37,12 @@ Time passes in ticks of five minutes, and a day runs from 04:00 to 04:00. Reside
 ahead, so they'll go to work with no way back, and nobody crosses between 04:00 and 06:00. Chains
 don't tangle.
 
+- **A trip takes the way that arrives first and, of those, the one with the fewest crossings.** That
+  goes for errands and the way home, on both days. Nobody arrives later to save a crossing, since
+  SPEC.md has them choose the earliest arrival.
+- **Between ways with equally few,** their crossings are compared from the last back to the first.
+  At the first difference the earlier crossing wins, or at the same tick, the one that leaves the
+  raft that comes first in the list. Crossings aren't scored.
 - **Jammed rafts stay where they stop,** even with open water between them, so that solved plans
   stay solved.
 - **Errands have no opening hours,** only an hour that they're due by. An evening pint counts at
@@ -53,7 +59,11 @@ don't tangle.
   you ask for more. A line watches its first resident's first trip with that near miss. If only
   one day has any, the other says "None."
 - **The selected raft's meetings** are outlined among the threads. Under the lanes they're drawn
-  again, in a named row for each other raft.
+  again, in a named row for each other raft. A meeting there has that name inside it if it fits, or
+  else just after or before it, so that no meeting's edge runs through the letters. Meetings that
+  are too close together to have one each share a name.
+- **A near miss's outlines are named,** except while the clock is stopped and shows its time. The
+  rafts are in their outlines then, and their own names serve.
 - **The pilot's words** keep off the rafts' names.
 - **On a phone,** the rafts' names are drawn large, each in the nearest place that has room, and
   every harbor's tab is in sight.
