@@ -1,4 +1,4 @@
-// The quickest way from one raft to another.
+// The quickest way from one raft to another, with no needless crossing.
 import ./logbook { Logbook }
 
 // The raft that someone is on at each tick, from the one at which they set out.
@@ -29,7 +29,11 @@ pub proof fn no_walk_is_overlooked(logbook: Logbook, start: Size, route: [Size],
   if step > 0 { no_walk_is_overlooked(logbook, start, route, step - 1) }
 }
 
-// Returns none if there's no way to arrive by the tick `deadline`.
+// A route, and how many times it changes rafts.
+data Way { route: Route, crossings: Int }
+
+// Of the routes that arrive first, this is the one with the fewest crossings. Returns none if
+// there's no way to arrive by the tick `deadline`.
 pub fn earliest_route(
   logbook: Logbook,
   from: Size,
@@ -47,18 +51,12 @@ pub fn earliest_route(
 
   claim if result is none { is_out_of_reach(logbook, from, start, goal, deadline + 1) }
 
-  // These are the rafts that have been reached so far, each with the first way there.
-  var routes = Map<Size, Route>()
-  routes[from] = [from]
+  // These are the rafts that have been reached so far, each with the best way to be there by now.
+  var ways = Map<Size, Way>()
+  ways[from] = Way { route: [from], crossings: 0 }
   for tick in start..=deadline {
-    // Every route found is a real one, and every raft that could have been reached has one.
-    invariant are_routes(logbook, from, start, routes, tick)
-    invariant every raft: Size {
-      if can_reach(logbook, from, start, raft, tick) { has_arrived(routes, raft, tick - start) }
-    }
-
-    if routes.get(goal) is some(route) { return route }
-    spread(edit routes, logbook, from, start, tick)
+    if ways.get(goal) is some(way) { return way.route }
+    spread(edit ways, logbook, start, tick)
   }
 
   none
@@ -82,48 +80,39 @@ pub spec fn is_out_of_reach(
   every tick in start..until { not can_reach(logbook, from, start, goal, tick) }
 }
 
-spec fn are_routes(
-  logbook: Logbook,
-  from: Size,
-  start: Int,
-  routes: Map<Size, Route>,
-  tick: Int,
-) -> Bool {
-  every raft, route in routes {
-    leads_to(logbook, from, start, raft, route) and start + route.size - 1 <= tick
-  }
-}
-
-spec fn has_arrived(routes: Map<Size, Route>, raft: Size, ticks: Int) -> Bool {
-  routes.get(raft) is some(route) and route.size - 1 <= ticks
-}
-
-// Carries the routes on across every pair of decks that touch during this tick.
-fn spread(edit routes: Map<Size, Route>, logbook: Logbook, from: Size, start: Size, tick: Int) {
-  proved require start <= tick and are_routes(logbook, from, start, routes, tick)
-  claim are_routes(logbook, from, start, routes, tick + 1)
-  claim every raft, route in old routes { routes.get(raft) == route }
-  claim every a: Size {
-    every b: Size {
-      if (old routes).has(a) and logbook.joins(tick, a, b) { routes.has(b) }
-    }
-  }
-
+// Carries the ways on across every pair of decks that touch during this tick.
+fn spread(edit ways: Map<Size, Way>, logbook: Logbook, start: Size, tick: Int) {
   pairs = logbook.touching.get(tick) else return
-  for at, pair in pairs {
-    invariant every raft, route in old routes { routes.get(raft) == route }
-    invariant every done in pairs[..at] {
-      if (old routes).has(done.0) or (old routes).has(done.1) {
-        routes.has(done.0) and routes.has(done.1)
-      }
-    }
 
-    if routes.has(pair.0) == routes.has(pair.1) { continue }
-    (near, far) = if routes.has(pair.0) { pair } else { (pair.1, pair.0) }
-    route = routes.get(near) else panic("one of the two has been reached")
-
-    // Nobody crosses twice in one tick.
-    wait = tick - (start + route.size - 1)
-    if wait >= 0 { routes[far] = route + List.filled(wait, near) + [far] }
+  // The better ways are kept aside until the end, so that nobody crosses twice in one tick.
+  var better = Map<Size, Way>()
+  for (a, b) in pairs {
+    try_crossing(edit better, ways, tick - start, a, b)
+    try_crossing(edit better, ways, tick - start, b, a)
   }
+
+  for raft, way in better { ways[raft] = way }
+}
+
+// Notes the way that crosses from `near` to `far`, `step` ticks into the trip, if it's the best
+// yet.
+fn try_crossing(
+  edit better: Map<Size, Way>,
+  ways: Map<Size, Way>,
+  step: Int,
+  near: Size,
+  far: Size,
+) {
+  way = ways.get(near) else return
+  crossings = way.crossings + 1
+
+  // A way that's already known wins a tie, since its last crossing was earlier. Between two that
+  // cross now, the raft that they leave decides.
+  if ways.get(far) is some(known) and known.crossings <= crossings { return }
+  if better.get(far) is some(rival) and (rival.crossings, rival.route[step]) <= (crossings, near) {
+    return
+  }
+
+  wait = step - (way.route.size - 1)
+  better[far] = Way { route: way.route + List.filled(wait, near) + [far], crossings }
 }

@@ -62,6 +62,7 @@ test "the help opens and closes" {
   tab.click("How to play")
   expect tab.is_visible("The moorings")
   expect tab.has_text(role(:dialog), "Closing one gap may open another")
+  expect tab.has_text(role(:dialog), "they take the one with the fewest crossings")
   tab.click("Back to the harbor")
   expect not tab.is_visible("The moorings")
 }

@@ -38,6 +38,12 @@ pub view Help() {
           "skip an errand if they'd be over {hours_of_grace} hours late. If there's no way home by "
           "four in the morning, they sleep where they are. Press a name to read that person's diary."
         </p>
+        <p>
+          "Of the ways that arrive first, they take the one with the fewest crossings. If there's still "
+          "a choice, they compare the crossings from the last back to the first. At the first difference "
+          "the earlier crossing wins, or if both are at the same time, the one that leaves the raft that "
+          "comes first in the list. Crossings aren't scored."
+        </p>
         <h3>"Near misses"</h3>
         <p>
           "If a trip is late or given up, the Gazette and the diary give its near miss: the smallest gap "
