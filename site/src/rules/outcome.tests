@@ -14,13 +14,17 @@ fn gap(outcome: Outcome, tick: Int, a: Int, b: Int) -> F64 {
   F64((one.x - other.x).pow(2) + (one.y - other.y).pow(2)).sqrt() - F64(radii)
 }
 
+fn can_cross(outcome: Outcome, tick: Int, a: Int, b: Int) -> Bool {
+  gap(outcome, tick, a, b) <= 200.0 and gap(outcome, tick + 1, a, b) <= 200.0
+}
+
 fn first_arrival(outcome: Outcome, from: Int, start: Int, goal: Int, deadline: Int) -> Int? {
   count = outcome.rafts.size
   var could_be_on = List.filled_by(count, raft => raft == from)
   for tick in start..deadline {
     if could_be_on[goal] { return tick }
     could_be_on = List.filled_by(count, b => count.any_below(a => {
-      could_be_on[a] and gap(outcome, tick, a, b) <= 200.0 and gap(outcome, tick + 1, a, b) <= 200.0
+      could_be_on[a] and can_cross(outcome, tick, a, b)
     }))
   }
 
@@ -58,6 +62,48 @@ fn live_through(outcome: Outcome, resident: Resident) -> (List<Int?>, List<Verdi
   (arrivals, verdicts)
 }
 
+// The tick of each crossing and the raft that it leaves, from the last back to the first.
+type Steps = List<(Int, Int)>
+
+// Tries the rafts in every order that repeats none, and makes each crossing at its first chance.
+fn ways_on(
+  outcome: Outcome,
+  made: Steps,
+  here: Int,
+  now: Int,
+  goal: Int,
+  arrival: Int,
+) -> List<Steps> {
+  if here == goal { return [made] }
+  var ways = List<Steps>()
+  for next in 0..outcome.rafts.size {
+    if next == here or made.any(step => step.1 == next) { continue }
+    for tick in now..arrival {
+      if can_cross(outcome, tick, here, next) {
+        ways += ways_on(outcome, [(tick, here)] + made, next, tick + 1, goal, arrival)
+        break
+      }
+    }
+  }
+
+  ways
+}
+
+fn check_ways(outcome: Outcome, journey: Journey) {
+  for trip in journey.trips {
+    arrival = trip.arrival else continue
+    var taken: Steps = []
+    for tick in reverse trip.start..arrival {
+      if journey.places[tick] != journey.places[tick + 1] {
+        taken.push((tick, journey.places[tick]))
+      }
+    }
+
+    ways = ways_on(outcome, [], journey.places[trip.start], trip.start, trip.goal, arrival)
+    expect ways.min_by(way => (way.size, way)) == taken
+  }
+}
+
 fn check_against_model(harbor: Harbor, outcome: Outcome) {
   for index, resident in harbor.residents {
     journey = outcome.journeys[index]
@@ -65,6 +111,7 @@ fn check_against_model(harbor: Harbor, outcome: Outcome) {
     expect journey.trips.map(trip => trip.arrival.map(tick => Int(tick))) == arrivals
     expect Day.all.map(day => Verdict.of(journey, day)) == verdicts
     expect good_days([journey]) == verdicts.count(it => it is :good(_))
+    check_ways(outcome, journey)
   }
 }
 
@@ -78,7 +125,7 @@ fn check_clearances(outcome: Outcome) {
   }
 }
 
-test "every arrival and every verdict is as the model has it" {
+test "every arrival, way and verdict is as the model has it" {
   harbor = harbors[each(0..harbors.size)]
   moorings = sample_plan(harbor, Spread.all[each(0..Spread.all.size)], u64(each(0..12)))
   check_against_model(harbor, Outcome.of(harbor, moorings))

@@ -1,5 +1,7 @@
 // Which way a resident takes, as the page tells it.
 import test_tabs { BrowserTab, css, open_tab }
+import ../rules/clock { time_text }
+import ./scene { Spot }
 
 with test_tabs
 
@@ -34,6 +36,66 @@ test "Gus waits at his own door for Minnow School, and comes home by Old Tub" {
     steps = way_home(tab, day)
     expect steps.size == 2 and steps[0].contains("Old Tub") and steps[1].contains("Limpet Terrace")
   }
+}
+
+test "Kit doesn't wait with Gus, since going by Old Tub is the sooner way to school" {
+  expect follow("Kit", pilots_gut).texts(css(".diary.monday button"))[..3] == [
+    "06:00 Stepped over to Old Tub.",
+    "06:05 Stepped over to Minnow School.",
+    "06:10 At school.",
+  ]
+}
+
+fn spot_of(tab: BrowserTab, target: Str) -> Spot? {
+  placing = try tab.attribute(target, "transform")
+  (x, y) = placing.replace("translate(", "").replace(")", "").cut(' ')
+  Spot { x: try x.to_float(), y: try (try y).to_float() }
+}
+
+const decks: List<(Text, F64)> = [
+  ("Limpet Terrace", 58.0), ("Cannery", 56.0), ("Minnow School", 48.0), ("Old Tub", 40.0),
+]
+
+// The decks that Gus's counter is over.
+fn under_gus(tab: BrowserTab) -> List<Text> {
+  counter = spot_of(tab, css(".person", text: "G")) else panic("Gus has a counter")
+  var names = List<Text>()
+  for (name, radius) in decks {
+    middle = spot_of(tab, css(".raft", text: name)) else panic("a raft has a place")
+    if middle.distance_to(counter) <= radius { names.push(name) }
+  }
+
+  names
+}
+
+// Tick t is drawn at x = 122 + 2t, and Gus on raft r at y = 31 + 39r.
+test "the chart, the threads, the head counts and the diary all show Gus on the same way" {
+  tab = follow("Gus", pilots_gut)
+  tab.type("Time", "30")
+  expect tab.texts(css(".clock")) == ["Monday 06:30"] and under_gus(tab) == ["Limpet Terrace"]
+  expect tab.texts(css(".aboard")) == ["4 aboard", "0 aboard", "2 aboard", "0 aboard"]
+
+  // Each has its tick, the raft reached, and how many are aboard then. Gus has three workmates, and
+  // they meet the two pupils at the school, and on Tuesday's way home.
+  crossings = [
+    (32, 2, 6), (67, 1, 4), (128, 3, 4), (158, 0, 4),
+    (330, 2, 6), (365, 1, 4), (426, 3, 6), (456, 0, 6),
+  ]
+  told = tab.texts(css(".diary button")).filter(line => line.contains("Stepped over"))
+  expect told.size == crossings.size
+
+  var thread = "M 122 31", here = 0
+  for i, (tick, raft, heads) in crossings {
+    expect told[i].starts_with("{time_text(tick)} Stepped over to {decks[raft].0}")
+    tab.type("Time", "{tick}")
+    expect under_gus(tab) == [decks[here].0]
+    tab.type("Time", "{tick + 1}")
+    expect under_gus(tab) == [decks[raft].0] and tab.texts(css(".aboard"))[raft] == "{heads} aboard"
+    thread.add(" H {122 + 2 * tick} L {124 + 2 * tick} {31 + 39 * raft}")
+    here = raft
+  }
+
+  expect tab.attribute(css("[data-name=Gus] .line"), "d") == "{thread} H 1274"
 }
 
 test "after a night at the Cannery, Gus waits there for Old Tub, and is counted there" {
