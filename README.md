@@ -63,7 +63,8 @@ don't tangle.
   else just after or before it, so that no meeting's edge runs through the letters. Meetings that
   are too close together to have one each share a name.
 - **A near miss's outlines are named,** except while the clock is stopped and shows its time. The
-  rafts are in their outlines then, and their own names serve.
+  rafts are in their outlines then, and their own names serve: the outlines pass behind them, and
+  on a phone each goes on the side away from the gap if there's room.
 - **The pilot's words** keep off the rafts' names.
 - **On a phone,** the rafts' names are drawn large, each in the nearest place that has room, and
   every harbor's tab is in sight.

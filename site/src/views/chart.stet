@@ -4,7 +4,7 @@ import ../state/planner
 import ../state/playback
 import ./marks { PilotsMarks, marks_clear_of, signs }
 import ./names { RaftNames, name_places, names_on_deck }
-import ./outlines { OutlineLabels, Outlines, labels_clear_of }
+import ./outlines { OutlineLabels, Outlines, labels_clear_of, unnamed_outlines }
 import ./people { People }
 import ./rafts { Deck }
 import ./scene { Spot, chain_path, raft_spots }
@@ -28,9 +28,10 @@ pub view Chart() {
   live spots = raft_spots(planner.forecast.frames, playback.time)
 
   // Each kind of word keeps clear of those before it.
-  live fixtures = buoys() + signs() + names_on_deck(@spots)
+  live on_deck = names_on_deck(@spots)
+  live fixtures = buoys() + signs() + @on_deck
   live labels = labels_clear_of(@fixtures)
-  live taken = @fixtures + @labels.flat_map(label => [label.subject, label.place])
+  live taken = @fixtures + unnamed_outlines() + @labels.flat_map(label => [label.subject, label.place])
   live advice = marks_clear_of(@taken)
   live names = name_places(@spots, @taken + @advice.flat_map(mark => [mark.sign, mark.words]))
 
@@ -64,7 +65,7 @@ pub view Chart() {
         on.pointermove={}
       />
     }
-    <Outlines labels={@labels}/>
+    <Outlines labels={@labels} names={@on_deck}/>
     for raft, mooring in planner.moorings key raft {
       <Anchor raft={raft} mooring={mooring} spots={@spots}/>
     }

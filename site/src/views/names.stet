@@ -2,6 +2,7 @@
 // in the nearest place where it hides no anchor, no mark and no other name.
 import ../state/planner
 import ../state/screen
+import ../state/watch
 import ./rafts { Plate, plate_drop, plate_height, plate_width }
 import ./room { Patch, find_room }
 import ./scene { Spot }
@@ -26,6 +27,18 @@ pub fn names_on_deck(spots: [Spot]) -> List<Patch> {
   })
 }
 
+// The side of its raft that a name goes on, as a step of one meter. It's usually below. But a near
+// miss's two rafts lie side by side, so to be told apart, their names go on their far sides.
+fn side_for(raft: Size, spots: [Spot]) -> Spot {
+  if watch.is_at_the_miss and watch.miss is some(miss) and [miss.from, miss.to].has(raft) {
+    (own, other) = (spots[raft], spots[if raft == miss.from { miss.to } else { miss.from }])
+    span = own.distance_to(other)
+    return Spot { x: (own.x - other.x) / span, y: (own.y - other.y) / span }
+  }
+
+  Spot { x: 0.0, y: 1.0 }
+}
+
 // On a wider screen there are none, since the names fit on the decks.
 pub fn name_places(spots: [Spot], take taken: List<Patch>) -> List<Patch> {
   if not screen.is_narrow { return [] }
@@ -38,7 +51,10 @@ pub fn name_places(spots: [Spot], take taken: List<Patch>) -> List<Patch> {
   var found = List<Patch>()
   for raft, district in planner.harbor.districts {
     middle = plate_patch(district.name, spots[raft], magnification)
-    place = find_room(Patch { ..middle, y: middle.y + middle.half_height }, taken)
+    side = side_for(raft, spots)
+    x = middle.x + (side.x * F64(middle.half_width)).to_int_clamped()
+    y = middle.y + (side.y * F64(middle.half_height)).to_int_clamped()
+    place = find_room(Patch { ..middle, x, y }, taken)
     taken.push(place)
     found.push(place)
   }

@@ -4,7 +4,7 @@ import ./water { chart_height, chart_width, margin }
 // A rectangle on the chart, in meters. x and y are its middle.
 pub data Patch { x: Int, y: Int, half_width: Int, half_height: Int }
 
-const chart = Patch {
+pub const chart = Patch {
   x: chart_width / 2 - margin,
   y: chart_height / 2 - margin,
   half_width: chart_width / 2,
@@ -18,6 +18,10 @@ pub fn Patch.around(x: Int, y: Int, radius: Int) -> Patch {
 pub fn Patch.overlaps(self, other: Patch) -> Bool {
   (@x - other.x).abs() < @half_width + other.half_width
     and (@y - other.y).abs() < @half_height + other.half_height
+}
+
+pub fn Patch.path(self) -> Text {
+  "M{@x - @half_width} {@y - @half_height}h{2 * @half_width}v{2 * @half_height}h{-2 * @half_width}z"
 }
 
 // A path from the middle of what these words are about to their edge, with that middle as 0, 0.
