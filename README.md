@@ -61,7 +61,8 @@ don't tangle.
 - **The selected raft's meetings** are outlined among the threads. Under the lanes they're drawn
   again, in a named row for each other raft. A meeting there has that name inside it if it fits, or
   else just after or before it, so that no meeting's edge runs through the letters. Meetings that
-  are too close together to have one each share a name.
+  are too close together to have one each share a name. If a whole tide goes by with no room for one,
+  it's laid over the meetings, and blanks out the edges behind it.
 - **A near miss's outlines are named,** except while the clock is stopped and shows its time. The
   rafts are in their outlines then, and their own names serve: the outlines pass behind them, and
   on a phone each goes on the side away from the gap if there's room.

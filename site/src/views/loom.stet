@@ -1,12 +1,17 @@
 // The layout of the threads. Time runs to the right, each raft has a lane, and each resident has a
 // line of their own in every lane, so that two threads never lie on top of each other.
 import ../rules/clock { last_tick }
+import ../rules/logbook { Meeting }
 
 const label_width = 122
 const tick_width = 2
 const lane_padding = 7
 const caption_height = 24
 const letter_width = 7
+const name_padding = 3
+
+// This is about one tide, and less than a phone shows at once.
+const nameless_stretch = 300
 
 pub const top = 24
 pub const row_height = 17
@@ -49,18 +54,26 @@ pub fn Loom.thread(self, resident: Int, places: [Size]) -> Text {
   "{path} H {x_of(places.size - 1)}"
 }
 
-// Where to write a name on bars that begin at these ticks. Bars that are too close together to have
-// one each share the first's.
-pub fn name_starts(name: Str, ticks: [Size]) -> List<Int> {
-  room = name.size * letter_width
-  var starts = List<Int>()
-  for tick in ticks {
-    x = min(x_of(tick) + 3, width - room)
-    if starts.last() is some(earlier) and x < earlier + room { continue }
-    starts.push(x)
+pub data NamePlace { key x: Int, is_in_bar: Bool }
+
+// Where to write a name of this many letters in a row of meetings: in each bar if it fits, or else
+// just after or before it. Bars that are too close together to have one each share a neighbor's.
+// If a long stretch has no room at all, a name is laid over its bars.
+pub fn name_places(letters: Size, meetings: [Meeting]) -> List<NamePlace> {
+  room = letters * letter_width + name_padding
+  edges = meetings.flat_map(meeting => [x_of(meeting.from), x_of(meeting.until)])
+  var places = List<NamePlace>(), free_from = x_of(0)
+  for meeting in meetings {
+    (left, right) = (x_of(meeting.from), x_of(meeting.until))
+    clear = [left + name_padding, right + name_padding, left - room].first_where(x => {
+      free_from <= x <= width - room and not edges.any(edge => x - name_padding < edge < x + room)
+    })
+
+    if clear is none and left < free_from + nameless_stretch { continue }
+    x = clear else min(left + name_padding, width - room)
+    places.push(NamePlace { x, is_in_bar: left < x and x + room <= right })
+    free_from = x + room
   }
 
-  starts
+  places
 }
-
-expect name_starts("Old Tub", [0, 24, 25, 570, 575]) == [125, 175, 1241]

@@ -19,6 +19,8 @@ h2 { margin-right: auto; padding-right: 12px; font-size: 1.2rem }
 .partner text { fill: var(--ink); font-size: 11px }
 .partner .row-name { font-size: 12px }
 .partner .never { fill: var(--faded-ink); font-style: italic }
+/* This blanks out any line that would run through the letters. */
+.backed { stroke: var(--sheet); stroke-width: 5; stroke-linejoin: round; paint-order: stroke }
 .due { fill: var(--ink) }
 
 .thread { transition: opacity 0.2s }

@@ -9,7 +9,7 @@ import ../state/planner
 import ../state/playback
 import ../state/watch
 import ./diary_page { DiaryPage }
-import ./loom { Loom, name_starts, row_height, tick_at, top, width, x_at, x_of }
+import ./loom { Loom, name_places, row_height, tick_at, top, width, x_at, x_of }
 import ./people { NameTag, color_of }
 
 // These are the hours from bedtime to waking.
@@ -69,12 +69,12 @@ pub view Threads() {
         <Hours/>
         <Lanes/>
         <Meetings/>
-        <Partners/>
         <Deadlines/>
         for index, journey in planner.forecast.journeys key index {
           <Thread index={index} journey={journey}/>
         }
         <path class="now" d="M {x_at(playback.time).to_fixed(1)} {top - 4} V {@layout.height()}"/>
+        <Partners/>
         <WatchedStep/>
       </svg>
     </div>
@@ -166,8 +166,8 @@ view Partner(raft: Size, y: Int) {
         rx="3"
       />
     }
-    for x in name_starts(@name, @own.map(meeting => meeting.from)) {
-      <text x={x} y="11">{@name}</text>
+    for place in name_places(@name.size, @own) {
+      <text class.backed={not place.is_in_bar} x={place.x} y="11">{@name}</text>
     }
   </g>
 }

@@ -1,7 +1,7 @@
 // In the first harbor, Kipper Row meets the school until tick 49 and again from 145, and the Rope
 // Works from 57 and from 206. The Rope Works meets Tally House from 63. Tuesday is 298 ticks later.
 // Tick t is drawn at x = 122 + 2t, and resident n on raft r at y = 31 + 39r + 5n.
-import test_tabs { css, open_tab }
+import test_tabs { css, open_tab, role }
 import ./watching { adas_miss }
 
 with test_tabs
@@ -43,14 +43,41 @@ test "each of the selected raft's meetings is named for the raft that it's with"
     == ["Rope Works touches:", "Kipper Row", "Tally House", "Sprat School"]
   expect tab.texts(css(".partner:has(.never) .row-name")) == ["Sprat School"]
   expect tab.count(css(".partner rect")) == 8
-  expect tab.texts(css(".partner:has(rect[x='236']) text[x='239']")) == ["Kipper Row"]
-  expect tab.texts(css(".partner:has(rect[x='248'][width='26']) text[x='251']")) == ["Tally House"]
+  expect tab.texts(css(".partner:has(rect[x='236']) text[x='243']")) == ["Kipper Row"]
+  expect tab.texts(css(".partner:has(rect[x='248'][width='26']) text[x='277']")) == ["Tally House"]
 
   // Those two meetings overlap in time, so they share the selected raft's lane.
   expect tab.attribute(css(".meeting rect[x='236'][y='144']"), "height") == "16.5"
   expect tab.attribute(css(".meeting rect[x='248'][y='160.5']"), "height") == "16.5"
   tab.type("Chain of Kipper Row", "20")
   expect tab.count(css(".never")) == 3 and tab.count(css(".partner rect")) == 0
+}
+
+test "no meeting's edge runs through a name, and each bar has its name in it or just after it" {
+  tab = open_tab("/")
+  tab.resize(each(1440, 390), 900)
+  tab.click(role(:tab, "Grand Roads"))
+  names = css(".partner rect ~ text")
+  expect tab.texts(css(".caption")) == ["Gull Crescent touches:"]
+  expect tab.texts(names) == List<Text>.filled(4, "Admiralty") + List<Text>.filled(4, "Cormorant")
+
+  bars = tab.bounding_boxes(css(".partner rect"))
+  expect bars.size == 8
+  for i, name in tab.bounding_boxes(names) {
+    (left, right) = (bars[i].x, bars[i].x + bars[i].width)
+    if i < 5 {
+      expect right < name.x < right + 5.0 and not bars.any(bar => bar.overlaps(name))
+    } else {
+      expect left < name.x and name.x + name.width < right
+    }
+  }
+}
+
+// Kipper Row and Sprat School bump every two or three hours, and never for long.
+test "a row with no room for a name still has some, which blank out the edges behind them" {
+  tab = open_tab("/?plan=herring-sound_940.220.90_1040.370.180_1040.70.180_840.370.180")
+  expect tab.count(css(".partner rect ~ text", text: "Sprat School")) == 2
+  expect tab.count(css(".partner .backed", text: "Sprat School")) == 2
 }
 
 test "each lane is flagged where people are due" {
