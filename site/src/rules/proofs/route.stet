@@ -1,0 +1,173 @@
+// What the search knows as it goes, and why the best way to each raft is all that it has to keep.
+part of route
+
+spec fn is_way(logbook: Logbook, from: Size, start: Int, raft: Size, way: Way) -> Bool {
+  leads_to(logbook, from, start, raft, way.route) and way.crossings == crossings_of(way.route).size
+}
+
+spec fn are_ways(
+  logbook: Logbook,
+  from: Size,
+  start: Int,
+  ways: Map<Size, Way>,
+  tick: Int,
+) -> Bool {
+  every raft, way in ways {
+    is_way(logbook, from, start, raft, way) and start + way.route.size - 1 <= tick
+  }
+}
+
+spec fn is_matched(ways: Map<Size, Way>, walk: [Size]) -> Bool {
+  walk.size > 0
+    and ways.get(walk[walk.size - 1]) is some(way)
+    and are_no_worse(crossings_of(way.route), crossings_of(walk))
+}
+
+spec fn are_unbeaten(
+  logbook: Logbook,
+  from: Size,
+  start: Int,
+  ways: Map<Size, Way>,
+  tick: Int,
+) -> Bool {
+  every walk: Route {
+    if walk.size == tick - start + 1 and walk.first() == from and is_walk(logbook, start, walk) {
+      is_matched(ways, walk)
+    }
+  }
+}
+
+// `way` is one of `ways` and then a crossing at this step, and has fewer than any known way to
+// `far`.
+spec fn improves(ways: Map<Size, Way>, step: Int, far: Size, way: Way) -> Bool {
+  step >= 0
+    and way.route.size == step + 2
+    and ways.get(way.route[step]) is some(first)
+    and way.crossings == first.crossings + 1
+    and crossings_of(way.route) == crossings_of(first.route) + [(step, way.route[step])]
+    and if ways.get(far) is some(known) { way.crossings < known.crossings }
+}
+
+spec fn are_improvements(
+  logbook: Logbook,
+  from: Size,
+  start: Int,
+  ways: Map<Size, Way>,
+  better: Map<Size, Way>,
+  tick: Int,
+) -> Bool {
+  every far, way in better {
+    is_way(logbook, from, start, far, way) and improves(ways, tick - start, far, way)
+  }
+}
+
+// Crossing from `near` to `far` at this step would do no better than what's been found.
+spec fn is_tried(
+  ways: Map<Size, Way>,
+  better: Map<Size, Way>,
+  step: Int,
+  near: Size,
+  far: Size,
+) -> Bool {
+  way = ways.get(near) else return true
+  if better.get(far) is some(rival) {
+    return rival.crossings <= way.crossings
+      or (rival.crossings == way.crossings + 1
+        and rival.route.get(step) is some(left)
+        and left <= near)
+  }
+
+  ways.get(far) is some(known) and known.crossings <= way.crossings + 1
+}
+
+spec fn are_all_tried(
+  logbook: Logbook,
+  start: Int,
+  ways: Map<Size, Way>,
+  better: Map<Size, Way>,
+  tick: Int,
+) -> Bool {
+  every a: Size {
+    every b: Size {
+      if logbook.joins(tick, a, b) { is_tried(ways, better, tick - start, a, b) }
+    }
+  }
+}
+
+// `longer` is the route, and then a wait on the raft that it ends on.
+spec fn waits_after(route: [Size], longer: [Size]) -> Bool {
+  0 < route.size <= longer.size
+    and every i in 0..longer.size { longer[i] == route[min(i, route.size - 1)] }
+}
+
+proof fn waiting_adds_none(route: [Size], longer: [Size]) {
+  decreases longer.size
+  claim if waits_after(route, longer) { crossings_of(longer) == crossings_of(route) }
+
+  if longer.size > route.size {
+    waiting_adds_none(route, longer[..longer.size - 1])
+  } else {
+    prove if waits_after(route, longer) { longer == route }
+  }
+}
+
+// The walk but for its last tick was matched before, and its last tick has been tried.
+proof fn walk_is_matched(
+  logbook: Logbook,
+  from: Size,
+  start: Int,
+  before: Map<Size, Way>,
+  better: Map<Size, Way>,
+  after: Map<Size, Way>,
+  tick: Int,
+  walk: Route,
+) {
+  require start <= tick and are_ways(logbook, from, start, before, tick)
+  require are_unbeaten(logbook, from, start, before, tick)
+  require are_improvements(logbook, from, start, before, better, tick)
+  require are_all_tried(logbook, start, before, better, tick)
+  require every raft: Size {
+    after.get(raft) == if better.has(raft) { better.get(raft) } else { before.get(raft) }
+  }
+
+  require walk.size == tick - start + 2 and walk.first() == from and is_walk(logbook, start, walk)
+  claim is_matched(after, walk)
+
+  step = tick - start
+  (near, far) = (walk[step], walk[step + 1])
+  prove is_walk(logbook, start, walk[..step + 1])
+  prove is_matched(before, walk[..step + 1])
+  if near != far {
+    prove logbook.joins(tick, near, far)
+    prove is_tried(before, better, step, near, far)
+    prove crossings_of(walk) == crossings_of(walk[..step + 1]) + [(step, near)]
+  }
+}
+
+proof fn ways_stay_unbeaten(
+  logbook: Logbook,
+  from: Size,
+  start: Int,
+  before: Map<Size, Way>,
+  better: Map<Size, Way>,
+  after: Map<Size, Way>,
+  tick: Int,
+) {
+  require start <= tick and are_ways(logbook, from, start, before, tick)
+  require are_unbeaten(logbook, from, start, before, tick)
+  require are_improvements(logbook, from, start, before, better, tick)
+  require are_all_tried(logbook, start, before, better, tick)
+  require every raft: Size {
+    after.get(raft) == if better.has(raft) { better.get(raft) } else { before.get(raft) }
+  }
+
+  claim are_unbeaten(logbook, from, start, after, tick + 1)
+
+  prove every walk: Route {
+    if walk.size == tick - start + 2 and walk.first() == from and is_walk(logbook, start, walk) {
+      is_matched(after, walk)
+    }
+  } by {
+    walk_is_matched(logbook, from, start, before, better, after, tick, walk)
+  }
+}
