@@ -2,7 +2,7 @@
 import ./clock { Day, last_tick, ticks_per_hour }
 import ./logbook { Logbook }
 import ./resident { Errand, Resident, hours_of_grace, waking_hour }
-import ./route { earliest_route, is_out_of_reach, is_walk }
+import ./route { earliest_route, is_best, is_out_of_reach, is_walk }
 
 // One attempt to get somewhere. A trip with no errand is the way home. If there's no way to arrive
 // by the deadline, it has no arrival, and the resident stays where they are.
@@ -30,8 +30,17 @@ pub spec fn is_earliest(logbook: Logbook, places: [Size], trip: Trip) -> Bool {
   }
 }
 
+// No way that arrives as soon has fewer crossings than the resident's, or wins a tie with it.
+pub spec fn takes_best_way(logbook: Logbook, places: [Size], trip: Trip) -> Bool {
+  tick = trip.arrival else return true
+  trip.start <= tick < places.size
+    and is_best(logbook, places[trip.start], trip.start, trip.goal, places[trip.start..tick + 1])
+}
+
 pub spec fn Journey.keeps_to(self, logbook: Logbook) -> Bool {
-  stays_dry(logbook, @places) and every trip in @trips { is_earliest(logbook, @places, trip) }
+  stays_dry(logbook, @places) and every trip in @trips {
+    is_earliest(logbook, @places, trip) and takes_best_way(logbook, @places, trip)
+  }
 }
 
 // A trip that's given up ends as soon as it starts.

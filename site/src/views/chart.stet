@@ -31,7 +31,8 @@ pub view Chart() {
   live on_deck = names_on_deck(@spots)
   live fixtures = buoys() + signs() + @on_deck
   live labels = labels_clear_of(@fixtures)
-  live taken = @fixtures + unnamed_outlines() + @labels.flat_map(label => [label.subject, label.place])
+  live taken =
+    @fixtures + unnamed_outlines() + @labels.flat_map(label => [label.subject, label.place])
   live advice = marks_clear_of(@taken)
   live names = name_places(@spots, @taken + @advice.flat_map(mark => [mark.sign, mark.words]))
 
