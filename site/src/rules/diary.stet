@@ -31,9 +31,21 @@ fn giving_up(harbor: Harbor, here: Size, trip: Trip, index: Size) -> Entry {
   Entry { tick: trip.start, text, is_trouble: true, ended_trip: index }
 }
 
+spec fn names_the_raft_reached(harbor: Harbor, places: [Size], entry: Entry) -> Bool {
+  places.get(entry.tick + 1) is some(raft)
+    and harbor.districts.get(raft) is some(district)
+    and entry.text.bytes.starts_with("Stepped over to {district.name}".bytes)
+}
+
 fn crossings(harbor: Harbor, places: [Size], start: Size, arrival: Size) -> List<Entry> {
+  claim result.map(entry => entry.tick)
+    == range_list(start, arrival).filter(tick => places[tick] != places[tick + 1])
+  claim every entry in result { names_the_raft_reached(harbor, places, entry) }
+
   var entries = List<Entry>(), waited = 0
   for tick in start..arrival {
+    invariant every entry in entries { names_the_raft_reached(harbor, places, entry) }
+
     if places[tick + 1] == places[tick] {
       waited += 1
       continue

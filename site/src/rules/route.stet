@@ -66,6 +66,38 @@ pub spec fn is_best(logbook: Logbook, from: Size, start: Int, goal: Size, route:
   }
 }
 
+// The harm, in a resident's terms: nobody tours a third raft only to come back to where they were,
+// or to board one that came alongside there in the meantime.
+pub proof fn nobody_takes_a_detour(
+  logbook: Logbook,
+  start: Size,
+  route: Route,
+  first: Size,
+  between: Size,
+  last: Size,
+  chance: Size,
+) {
+  require first < between < last < route.size and first <= chance < last
+  require is_walk(logbook, start, route)
+  require is_best(logbook, route[0], start, route[route.size - 1], route)
+
+  spec (here, there) = (route[first], route[last])
+  claim if here == there or logbook.joins(start + chance, here, there) {
+    route[between] == here or route[between] == there
+  }
+
+  direct = range_list(0, route.size).map(i => without_detour(route, first, last, chance, i))
+  if (here == there or logbook.joins(start + chance, here, there))
+      and route[between] != here
+      and route[between] != there {
+    a_detour_costs_more(route, direct, first, between, last, chance, route.size - 1)
+    changes_are_crossings(route, route.size - 1)
+    changes_are_crossings(direct, route.size - 1)
+    prove leads_to(logbook, route[0], start, route[route.size - 1], direct)
+    prove are_no_worse(crossings_of(route), crossings_of(direct))
+  }
+}
+
 // A route, and how many times it changes rafts.
 data Way { route: Route, crossings: Int }
 

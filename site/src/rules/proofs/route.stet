@@ -171,3 +171,52 @@ proof fn ways_stay_unbeaten(
     walk_is_matched(logbook, from, start, before, better, after, tick, walk)
   }
 }
+
+// Where someone is at step `i` if they wait from `first`, and cross at `chance` to the raft of
+// `last`.
+spec fn without_detour(route: [Size], first: Int, last: Int, chance: Int, i: Int) -> Size {
+  if i < first or i > last { route[i] } else if i <= chance { route[first] } else { route[last] }
+}
+
+// How many times the route has changed rafts by this step.
+spec fn changes_by(route: [Size], step: Int) -> Int {
+  decreases max(0, step)
+
+  if step <= 0 or step >= route.size { return 0 }
+  changes_by(route, step - 1) + if route[step] == route[step - 1] { 0 } else { 1 }
+}
+
+proof fn changes_are_crossings(route: [Size], step: Int) {
+  require 0 <= step < route.size
+  decreases step
+  claim changes_by(route, step) == crossings_of(route[..step + 1]).size
+
+  if step > 0 { changes_are_crossings(route, step - 1) }
+}
+
+// The detour has one crossing onto its third raft and one off it. Waiting has at most one.
+proof fn a_detour_costs_more(
+  route: [Size],
+  direct: [Size],
+  first: Size,
+  between: Size,
+  last: Size,
+  chance: Size,
+  step: Int,
+) {
+  require first < between < last < route.size and first <= chance < last and 0 <= step < route.size
+  require route[between] != route[first] and route[between] != route[last]
+  require direct.size == route.size
+    and every i in 0..route.size { direct[i] == without_detour(route, first, last, chance, i) }
+  decreases step
+
+  spec saved = changes_by(route, step) - changes_by(direct, step)
+  spec has_set_off = step >= between or (step > first and route[step] != route[first])
+  spec has_moved_on = step >= last or (step > between and route[step] != route[between])
+  spec toured = if has_moved_on { 2 } else if has_set_off { 1 } else { 0 }
+  claim saved >= toured - (if step > chance { 1 } else { 0 })
+
+  if step > 0 {
+    a_detour_costs_more(route, direct, first, between, last, chance, step - 1)
+  }
+}
