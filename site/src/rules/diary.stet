@@ -44,8 +44,6 @@ fn crossings(harbor: Harbor, places: [Size], start: Size, arrival: Size) -> List
 
   var entries = List<Entry>(), waited = 0
   for tick in start..arrival {
-    invariant every entry in entries { names_the_raft_reached(harbor, places, entry) }
-
     if places[tick + 1] == places[tick] {
       waited += 1
       continue

@@ -94,6 +94,8 @@ pub proof fn nobody_takes_a_detour(
     changes_are_crossings(route, route.size - 1)
     changes_are_crossings(direct, route.size - 1)
     prove leads_to(logbook, route[0], start, route[route.size - 1], direct)
+
+    // The route is the best, and yet the direct one has fewer crossings, so this case can't arise.
     prove are_no_worse(crossings_of(route), crossings_of(direct))
   }
 }
@@ -161,7 +163,8 @@ pub spec fn is_out_of_reach(
   every tick in start..until { not can_reach(logbook, from, start, goal, tick) }
 }
 
-// Carries the ways on across every pair of decks that touch during this tick.
+// Carries the ways on across every pair of decks that touch during this tick. Only the claims need
+// `from`.
 fn spread(edit ways: Map<Size, Way>, logbook: Logbook, from: Size, start: Size, tick: Int) {
   proved require start <= tick and are_ways(logbook, from, start, ways, tick)
   proved require are_unbeaten(logbook, from, start, ways, tick)

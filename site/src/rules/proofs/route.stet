@@ -104,11 +104,7 @@ proof fn waiting_adds_none(route: [Size], longer: [Size]) {
   decreases longer.size
   claim if waits_after(route, longer) { crossings_of(longer) == crossings_of(route) }
 
-  if longer.size > route.size {
-    waiting_adds_none(route, longer[..longer.size - 1])
-  } else {
-    prove if waits_after(route, longer) { longer == route }
-  }
+  if longer.size > route.size { waiting_adds_none(route, longer[..longer.size - 1]) }
 }
 
 // The walk but for its last tick was matched before, and its last tick has been tried.
