@@ -82,6 +82,9 @@ don't tangle.
 | The meetings are exactly the unbroken runs of recorded touches, each listed once. | logbook, outcome |
 | A resident changes rafts only while the two decks touch. | journey, outcome |
 | No way over the recorded touches arrives sooner than a trip does, from where and when it began. A trip is given up only if no way meets its deadline. | route, journey |
+| Nobody makes a needless crossing: no way that arrives as soon as a trip does has fewer crossings, or wins a tie with it as the rules above say. | route, journey, outcome |
+| Such a way never goes by a third raft only to come back, or to board one that came alongside in the meantime. | route |
+| A diary's "Stepped over" lines for a trip are exactly its crossings, in order, each with the raft reached. Gathering them into the day is only tested. | diary |
 | Each journey is its own resident's, and starts at their home. On both days they set out at 06:00, try each errand in order, stay for its hours, and head home. They don't stir between trips. An errand's deadline is four hours after it's due, and home's is 04:00. | journey, outcome |
 | Every resident is on exactly one raft, and the head counts add up to the population. | journey, outcome |
 | A day is good exactly when every errand was made on time and the resident was home by midnight. A harbor is solved exactly when everyone has two good days. | verdict |
@@ -106,7 +109,7 @@ These are only tested:
 - **How rafts move.** The current turns full circle in 12 h 25 min, and rafts push each other aside
   or jam. The proofs only say where a raft can't be, and only at each tick.
 - **The report's wording,** including that a sentence has no names but its notice's, and the number
-  of good days in the score. The diaries are tested by examples alone.
+  of good days in the score. The rest of the diaries is tested by examples alone.
 - **Where an anchor lands** if it's dropped off the grid or on an unlawful spot.
 - **That the pilot's plans are lawful and solve their harbors,** and that none starts out solved.
   The proofs about marks take it that those plans are lawful.
@@ -114,13 +117,17 @@ These are only tested:
   stay on the chart. They keep clear of each other, the anchors and the rafts' names while there's
   room. So they shift as rafts pass, and with many marks on a phone, some lie well away, at the end
   of a line.
+- **Where names go in the rows under the lanes,** and when the outlines are named. A name's width
+  there is reckoned from its number of letters, so a very wide font could still reach an edge.
+- **That the chart, the threads, the head counts and the diary show the same way.** All four are
+  drawn from one list of where a resident is at each tick.
 - **Watching a trip:** that it follows the plan, leaves the clock, Undo and storage alone, and ends
   when it should.
 - **All that the page shows and does.** That includes the drawings, passing the plan in use to the
   rules, which plan Undo brings back, when a plan is kept, that "Back to my best" uses the best's
   plan, and the way that a link's text gets through the address and a plan through storage.
 
-As a second check, arrivals and verdicts are compared with a plain model, and decks are measured
+As a second check, arrivals, ways and verdicts are compared with a plain model, and decks measured
 against each other and the shore. That's done on 250 fixed plans and on generated ones: near the
 pilot's, near the starting one, scattered over the harbor, and huddled together. Near misses are
 compared with a model of their own, on the starting plans and generated ones. Sessions of edits,
