@@ -74,6 +74,9 @@ don't tangle.
 
 ### Proved
 
+A plan is *lawful* if it keeps the bylaws on anchors and chains, which the table gives. A *touch* is
+a tick in which two decks are close enough to step across.
+
 | Rule | Where, in site/src/rules |
 |-|-|
 | The middle of a raft is never farther from its anchor than its chain is long. | drift, outcome |
@@ -81,26 +84,26 @@ don't tangle.
 | Two rafts are recorded as touching exactly when their decks are within 2 m at both ends of a tick. | logbook |
 | The meetings are exactly the unbroken runs of recorded touches, each listed once. | logbook, outcome |
 | A resident changes rafts only while the two decks touch. | journey, outcome |
-| No way over the recorded touches arrives sooner than a trip does, from where and when it began. A trip is given up only if no way meets its deadline. | route, journey |
+| No way over the recorded touches arrives sooner than a trip does, from where and when it began. A trip is given up only if there's no way to arrive by its deadline. That's four hours after an errand is due, or 04:00 for home. | route, journey |
 | Nobody makes a needless crossing: no way that arrives as soon as a trip does has fewer crossings, or wins a tie with it as the rules above say. | route, journey, outcome |
-| Such a way never goes by a third raft only to come back, or to board one that came alongside in the meantime. | route |
-| A diary's "Stepped over" lines for a trip are exactly its crossings, in order, each with the raft reached. Gathering them into the day is only tested. | diary |
-| Each journey is its own resident's, and starts at their home. On both days they set out at 06:00, try each errand in order, stay for its hours, and head home. They don't stir between trips. An errand's deadline is four hours after it's due, and home's is 04:00. | journey, outcome |
+| Within a trip, nobody comes back to a raft that they've left. Nor do they go by a third raft if they could have stayed put and stepped straight over, just as soon. | route |
+| A diary's "Stepped over" lines for a trip are exactly its crossings, in order, each with the raft reached. Their waiting times, and gathering them into the day, are only tested. | diary |
+| Each resident starts at home. On both days they set out at 06:00, try each errand in order, stay for its hours, and head home. They don't stir between trips. | journey, outcome |
 | Every resident is on exactly one raft, and the head counts add up to the population. | journey, outcome |
 | A day is good exactly when every errand was made on time and the resident was home by midnight. A harbor is solved exactly when everyone has two good days. | verdict |
-| Each resident is in one notice a day, and all who had a good day share the last. Those listed as sleeping out are exactly those who aren't home at 04:00, each with the raft that they're on. | verdict, report |
+| Each resident is in one of the Gazette's notices a day, and all who had a good day share the last. Those listed as sleeping out are exactly those who aren't home at 04:00, grouped by the raft that they're on. | verdict, report |
 | The headline names the sleepers, or counts them if there are over three. It says that all is well exactly when the harbor is solved. | report |
 | Exactly the failed trips that began before they were due have a near miss. The other failed trips set out too late. | near_miss |
-| A near miss's decks aren't recorded as touching at its tick. Had they been, there'd have been a way to be on time, and no one touch over a smaller gap would give one. Its gap is measured, and ties are broken, as the rules above say. | reach, near_miss |
-| Each of a day's near misses has one line, in that order. A line has just those who had it, once each and in the harbor's order, and its trip is the first such of the first of them. | miss_report |
-| A plan is lawful exactly when it moors every district, its anchors are on the 10 m grid, 180 m apart, 60 m from the shore and outside the reserves, its chains go in steps of 5 m, and no fixed mooring has changed. A movable anchor that's dropped on a lawful spot lands there. | plan |
+| A near miss's decks aren't recorded as touching at its tick. If they had been, the trip could have been on time, and no single step over a smaller gap would have done that. Its gap is measured, and ties are broken, as the rules above say. | reach, near_miss |
+| Each of a day's near misses has one line in the Gazette, smallest gap first. A line lists just the residents who had that near miss, once each and in the harbor's order. The trip that it offers to watch is its first resident's first with that near miss. | miss_report |
+| A plan is lawful exactly when it keeps these bylaws. Every district is moored, and no fixed mooring has changed. Anchors are on the 10 m grid, at least 180 m apart, at least 60 m from the shore, and outside the reserves. Chains are from 20 m to 300 m, in steps of 5 m. A movable anchor that's dropped on a lawful spot lands there. | plan |
 | If there's a free spot in an arrow's direction, a step takes a movable anchor to the nearest one, over anything in the way. | plan |
 | Of the rafts that aren't marked or moored as the pilot would have them, the pilot picks the first whose spot is free, or else the first. | advice |
-| The rafts in a mark's way are exactly the others whose anchors are under 180 m from it, in the list's order. There are none exactly when its anchor, dropped on it, lands on it. | advice |
+| The rafts in a mark's way are exactly the others whose anchors are under 180 m from it, in the list's order. An anchor that's dropped on its mark lands there exactly when none is in the way. | advice |
 | The plan in use is lawful after any edit, Undo, link or reload, since its type can hold no other. | lawful_plan |
 | The text that's written for a link reads back as the same harbor and plan. | link |
-| A best's plan is lawful, solves its harbor, and uses exactly the best's length of chain. A stored one counts exactly when it's lawful and solves its harbor, and otherwise that harbor has no best. | best |
-| A plan that's kept becomes the best exactly when it solves its harbor and there's no best yet, or it uses less chain, or it matches a best that has no plan. Other harbors are left alone. No change to the saved progress loses a best or makes it worse. | progress |
+| A best's plan is lawful, solves its harbor, and uses exactly the best's length of chain. A best that was saved with a plan counts exactly when that plan is lawful and solves its harbor. | best |
+| A plan that you keep becomes the best exactly when it solves its harbor and improves on the best: there's none yet, or it uses less chain, or it matches a best that has no plan. Other harbors are left alone. Neither keeping a plan nor changing harbors loses a best or makes it worse. Storage can still lose one, as told below. | progress |
 
 ### Where the proofs stop
 
@@ -108,8 +111,9 @@ These are only tested:
 
 - **How rafts move.** The current turns full circle in 12 h 25 min, and rafts push each other aside
   or jam. The proofs only say where a raft can't be, and only at each tick.
-- **The report's wording,** including that a sentence has no names but its notice's, and the number
-  of good days in the score. The rest of the diaries is tested by examples alone.
+- **The report's wording.** The proofs settle who is in each notice or near miss, and what happened
+  to them. They don't show that its sentence prints the right raft, time or gap, or has no extra
+  names. The number of good days in the score is only tested too, as is the rest of the diaries.
 - **Where an anchor lands** if it's dropped off the grid or on an unlawful spot.
 - **That the pilot's plans are lawful and solve their harbors,** and that none starts out solved.
   The proofs about marks take it that those plans are lawful.
@@ -145,6 +149,9 @@ These are checked, and not proved:
 only the length. It stands, without "Back to my best", until you keep a solving plan that matches or
 beats it. So someone who edits their browser's storage can still give themselves any score. If a tab
 that's still running an earlier version saves, the bests keep their lengths but lose their plans.
+
+**If the saved progress can't be read, every harbor loses its plan and its best,** with no message.
+One chain that's been edited by hand to 305 m is enough.
 
 **A browser has no lock on its storage,** so if two tabs save within a few milliseconds of each
 other, one of the saves can be lost.
