@@ -77,3 +77,89 @@ These are gaps, and not counted as bugs.
 - Broken links, full storage, and coming Back to the page after another tab has changed the plan.
 - Jams, which the owner has already accepted. The longest that a raft lay still, in the model's runs
   of 1,500 plans, was about four hours.
+
+## 2027-01-08, a second review, of commit 1a2df1a
+
+Five more bugs, numbered on from those above, which are still open. All are in the controls and the
+notices. Each was seen in the built site, in Chromium. Touch was emulated, and "a phone" is 390 × 800.
+
+Bugs 5 to 7 begin the same way. With nothing saved, drop Kipper Row's anchor at 200, 300 in Herring
+Sound, so that there's a plan of your own to lose.
+
+### Bugs, worst first
+
+**5. Escape doesn't give up a slider's drag, unless the mouse then keeps perfectly still.**
+
+- Input: open `?plan=herring-sound_520.310.270_750.290.100_580.130.50_760.470.20`. Drag Kipper Row's
+  slider from 270 m to 130 m, and press Escape with the button still down. Move the mouse 1 px down,
+  and let go.
+- Right: the chain stays at 270 m, and nothing is saved. "How to play" says "Escape gives up a drag",
+  and the same steps on the anchor or the gold circle do give it up.
+- Seen: the chain goes back to 270 m at Escape, and then to 130 m again. That's saved in place of the
+  player's own plan, which is gone after a reload. Ctrl+Z in place of Escape does the same.
+
+**6. On a phone, a tap on a raft moves its anchor if the finger slips by 2 px.**
+
+- Input: open `?plan=herring-sound_520.310.255_750.290.100_580.130.50_760.470.20`. To select Tally
+  House, touch the middle of its deck at (288, 262), and lift at (288, 260).
+- Right: the raft is selected, and the plan is left alone, as it is when the finger doesn't slip.
+  The browser itself counts this as a tap, and sends a click.
+- Seen: the anchor moves from 750, 290 to 750, 280, and the score falls from 12 good days to 8.
+  That's saved in place of the player's own plan, which is gone after a reload. Likewise, in the
+  starting plan, a tap at (114, 280), beside the gold circle, that slips 1 px takes Kipper Row's
+  chain from 200 m to 220 m.
+
+**7. A link that's opened in a background tab never shows its warning.**
+
+- Input: open bug 5's link in a background tab, and go to that tab six seconds later. Click the water
+  at 400, 400, and close the tab.
+- Right: the player is told "This plan came from a link. Changing it replaces yours", as they are in
+  a tab that opens in front. It's the page's only warning that their plan is at stake.
+- Seen: the notice came and went while the tab was hidden. Neither the page nor its address says
+  that the plan is a link's. The click replaces the player's own plan with no message, in their first
+  tab too, where Undo is then disabled.
+
+**8. If the clipboard is refused, the link to copy runs off the screen, and so does its × button.**
+
+- Input: deny the site the clipboard. In Grand Roads, press "Share this plan".
+- Right: the whole link can be read, and the notice can be closed.
+- Seen: in a 1366 × 768 window, the link is cut off in its fourth mooring of eight, and the × is at
+  x = 1694. A triple click does still select it all. On a phone, both lines are cut off, and the
+  × is at x = 833, where no swipe reaches it. The notice stays, over the foot of the screen, and
+  through a change of harbor. Herring Sound's and The Gut's links overflow too.
+
+**9. On a phone, dragging a short chain's gold circle moves the anchor.**
+
+- Input: in Grand Roads as it starts, select Bilge Rat. Put a finger on the east side of its gold
+  circle, which is in plain sight at 1010, 300, and drag it 16 px east.
+- Right: the chain goes from 40 m to about 90 m. README.md and the page both say to drag the gold
+  circle to measure out chain.
+- Seen: the chain stays at 40 m, and the anchor moves from 970, 300 to 1020, 300.
+
+**Bug 1 has a second way in.** On a phone, in Herring Sound as it starts, double-tap the middle of
+"Back to the harbor" at the foot of "How to play". The second tap sets Kipper Row's chain from 200 m
+to 70 m, and that's saved.
+
+### For the owner to decide
+
+- **Should pressing a name in the roll call bring that diary into view?** It opens out of sight, so
+  the press seems only to light up the name. It's over 1,000 px above a phone's screen for Finn, and
+  about 500 px above a 1366 × 768 window for Mina.
+- **Should a pinch on the chart zoom?** It doesn't, and if the first finger lands on a raft, it drags
+  that raft's anchor and saves the plan. One pinch moved Tally House's by nearly 150 m.
+
+### What was tried, and held
+
+The first review compared the rules with a model, so this one read them and didn't do that again.
+
+- 2,400 random steps at four screen sizes, by mouse, keys and touch, with a second finger, a right
+  click or a turn of the screen in mid-drag. After each, the plan on show was the saved one, the
+  sliders agreed with it, no best had got worse, and nothing had panicked.
+- Steady taps on decks and names, with fingers up to 40 px wide, selected the right raft and changed
+  nothing.
+- Links with numbers past 2^53 and 2^64, bad percent signs, other parameters or `/index.html`.
+  Storage that's forbidden, which gets a notice. Sharing over plain HTTP.
+- Dark mode, windows from 320 to 2,560 px wide, and sorting the roll call before pressing a name.
+- With anchors in the corners on 300 m chains, no deck crossed the drawn coast at any tick.
+- With Grand Roads' eight marks on show, the tides ran at 60 frames a second, and at about 25 with
+  the processor slowed four times.
