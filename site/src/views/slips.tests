@@ -1,7 +1,8 @@
 // A press on the chart that slips a little isn't yet a drag.
-import test_tabs { css }
+import test_tabs { BrowserTab, css, wait }
 import ./hands {
-  Hand, anchor_of, deck_of, friends_link, make_my_plan, on_chart, open_phone, standing,
+  Hand, anchor_of, deck_of, friends_link, make_my_plan, middle_of, on_chart, open_for, open_phone,
+  Pixel, standing,
 }
 
 with test_tabs
@@ -43,4 +44,60 @@ test "a drag can come back to make the smallest move, which is saved as one step
   tab.click("Redo")
   tab.reload()
   expect anchor_of(tab, "Tally House") == "translate(750 280)"
+}
+
+type Handle = deck | name | anchor | circle
+
+// The circle is pressed a little off its line, where any drag at all would change the chain.
+fn place_of(tab: BrowserTab, handle: Handle) -> Pixel {
+  match handle {
+    :deck => deck_of(tab, 1)
+    :name => middle_of(tab, css("#chart text", text: "Tally House"))
+    :anchor => on_chart(tab, 520.0, 310.0)
+    :circle => on_chart(tab, 310.0, 310.0)
+  }
+}
+
+// Each is one pixel long.
+const headings = [(1.0, 0.0), (0.0, -1.0), (-0.6, 0.8), (-0.8, -0.6)]
+
+test "on any handle, a press is a drag from 8 pixels away, or 3 for a mouse, and no sooner" {
+  set_time_limit(120s)
+  (hand, least) = each((Hand.finger, 8.0), (Hand.mouse, 3.0))
+  handle = Handle.all[each(0..Handle.all.size)]
+  tab = open_for(hand, 390, 800)
+  (before, start) = (standing(tab), place_of(tab, handle))
+
+  // It's the distance that counts, and not the length of the way.
+  hand.press(tab, start)
+  for (x, y) in headings {
+    hand.slide(tab, start.plus(x * (least - 0.2), y * (least - 0.2)))
+    expect standing(tab) == before
+  }
+
+  hand.lift(tab)
+  expect standing(tab) == before
+  wait(1s)
+  hand.drag(tab, start, start.plus(0.0, -least))
+  expect standing(tab).saved != before.saved
+  tab.click("Undo")
+  expect standing(tab).anchors == before.anchors and standing(tab).chains == before.chains
+  expect tab.is_disabled("Undo")
+}
+
+test "a press on a raft changes nothing, though the raft drifts off or the page scrolls under it" {
+  hand = each(Hand.finger, Hand.mouse)
+  tab = open_for(hand, 390, 800)
+  (before, deck) = (standing(tab), deck_of(tab, 1))
+  hand.press(tab, deck)
+  if each(true, false) {
+    for _ in 0..5 { tab.press(".") }
+  } else {
+    tab.press("pagedown")
+    wait(1s)
+  }
+
+  hand.slide(tab, deck.plus(1.0, 0.0))
+  hand.lift(tab)
+  expect standing(tab) == before
 }
