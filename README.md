@@ -15,6 +15,9 @@ It's written in Stet, whose pages are experimental. This one has only been tried
 
 - **Drop an anchor** by dragging it or its raft, by clicking the water, or with the arrow keys.
 - **Measure out chain** with the raft's slider, or by dragging its gold circle.
+- **A press only selects** until it has been 8 px from where it began, or 3 px for a mouse. From then
+  on it's a drag, and can come back to make the smallest move. That goes for a raft, its name, its
+  anchor and the gold circle.
 - **Run the tides** to watch the two days, or drag along the threads to any moment.
 - **Read the report,** which follows every change. Each journey is a thread through time, the
   Gazette names those left sleeping at the office, and pressing a name opens that person's diary.

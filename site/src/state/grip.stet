@@ -2,26 +2,32 @@
 import ../rules/drift { longest_chain, shortest_chain }
 import ../rules/plan { chain_step }
 import ./planner
+import ./press { Press }
 
 pub type Part = anchor | chain
 
 // `across` and `down` go from the pointer to the anchor, so that it doesn't jump when it's grabbed.
-pub data Grip { pointer: Int, raft: Size, part: Part, across: Int, down: Int }
+pub data Grip { press: Press, raft: Size, part: Part, across: Int, down: Int, is_drag: Bool = false }
 
 pub var held: Grip? = none
 
-pub fn grab(pointer: Int, raft: Size, part: Part, x: Int, y: Int) {
+pub fn grab(press: Press, raft: Size, part: Part, x: Int, y: Int) {
   // A second finger doesn't take over from the first.
-  if @held is some(grip) and grip.pointer != pointer { return }
+  if @held is some(grip) and grip.press.pointer != press.pointer { return }
   planner.select(raft)
   if planner.harbor.districts[raft].is_fixed { return }
   mooring = planner.moorings[raft]
-  @held = Grip { pointer, raft, part, across: mooring.x - x, down: mooring.y - y }
+  @held = Grip { press, raft, part, across: mooring.x - x, down: mooring.y - y }
 }
 
-pub fn move(pointer: Int, x: Int, y: Int) {
+pub fn move(now: Press, x: Int, y: Int) {
   grip = @held else return
-  if grip.pointer != pointer { return }
+  if grip.press.pointer != now.pointer { return }
+  if not grip.is_drag {
+    if grip.press.is_slip(now) { return }
+    @held = Grip { ..grip, is_drag: true }
+  }
+
   match grip.part {
     :anchor => planner.try_anchor(grip.raft, x + grip.across, y + grip.down)
     :chain => {
@@ -34,7 +40,7 @@ pub fn move(pointer: Int, x: Int, y: Int) {
 }
 
 pub fn release(pointer: Int) {
-  if @held?.pointer != pointer { return }
+  if @held?.press.pointer != pointer { return }
   @held = none
   planner.keep_draft()
 }

@@ -2,6 +2,7 @@
 import ../state/grip
 import ../state/planner
 import ../state/playback
+import ../state/press { Press }
 import ./marks { PilotsMarks, marks_clear_of, signs }
 import ./names { RaftNames, name_places, names_on_deck }
 import ./outlines { OutlineLabels, Outlines, labels_clear_of, unnamed_outlines }
@@ -21,10 +22,13 @@ fn drop_anchor(event: PointerEvent) {
 fn drag(event: PointerEvent) {
   if grip.held is none { return }
   (x, y) = pointed_at(event)
-  grip.move(event.id, x, y)
+  grip.move(Press.of(event), x, y)
 }
 
 pub view Chart() {
+  // A finger's short drag also ends in a click, on whatever now lies where it began.
+  var began_on_handle = false
+
   live spots = raft_spots(planner.forecast.frames, playback.time)
 
   // Each kind of word keeps clear of those before it.
@@ -42,11 +46,12 @@ pub view Chart() {
     viewBox="{-margin} {-margin} {chart_width} {chart_height}"
     role="group"
     aria-label="Chart of {planner.harbor.name}"
+    on.pointerdown={@began_on_handle = grip.held is not none}
     on.pointermove={drag(event)}
     on.pointerup={grip.release(event.id)}
     on.pointercancel={grip.cancel()}
   >
-    <g class="water" role="presentation" on.click={drop_anchor(event)}>
+    <g class="water" role="presentation" on.click={if not @began_on_handle { drop_anchor(event) }}>
       <Water reserves={planner.harbor.reserves}/>
     </g>
     <Nightfall time={playback.time}/>

@@ -7,6 +7,7 @@ import ../rules/plan { Heading, anchor_spacing }
 import ../state/grip { Part }
 import ../state/planner
 import ../state/playback
+import ../state/press { Press }
 import ../state/screen
 import ./room { Patch }
 import ./scene { Spot }
@@ -29,7 +30,7 @@ pub fn pointed_at(event: PointerEvent) -> (Int, Int) {
 pub fn grab(event: PointerEvent, raft: Size, part: Part) {
   if event.button != 0 { return }
   (x, y) = pointed_at(event)
-  grip.grab(event.id, raft, part, x, y)
+  grip.grab(Press.of(event), raft, part, x, y)
 }
 
 fn nudge(event: KeyEvent, raft: Size) {
