@@ -38,20 +38,27 @@ pub fn deck_of(tab: BrowserTab, raft: Int) -> Pixel {
   Pixel { x: box.x + box.width / 2.0, y: box.y + box.height / 2.0 }
 }
 
-const whole_page = css("html")
+pub fn scrolled(tab: BrowserTab) -> F64 { -tab.bounding_box(css("html")).y }
 
-pub fn scrolled(tab: BrowserTab) -> F64 { -tab.bounding_box(whole_page).y }
+// A step takes an element, and a point that's measured from its corner.
+fn aim(tab: BrowserTab, at: Pixel) -> (Text, F64, F64) {
+  surface = if tab.count(css("dialog")) > 0 { css("dialog") } else { css("html") }
+  box = tab.bounding_box(surface)
+  (surface, at.x - box.x, at.y - box.y)
+}
 
 pub fn Hand.press(self, tab: BrowserTab, at: Pixel) {
-  if self == :finger { return tab.finger_down(whole_page, at.x, at.y + scrolled(tab)) }
-  tab.point_at(whole_page, at.x, at.y + scrolled(tab))
+  (surface, x, y) = aim(tab, at)
+  if self == :finger { return tab.finger_down(surface, x, y) }
+  tab.point_at(surface, x, y)
   tab.pointer_down()
 }
 
 pub fn Hand.slide(self, tab: BrowserTab, to: Pixel) {
+  (surface, x, y) = aim(tab, to)
   match self {
-    :mouse => tab.point_at(whole_page, to.x, to.y + scrolled(tab))
-    :finger => tab.finger_move(whole_page, to.x, to.y + scrolled(tab))
+    :mouse => tab.point_at(surface, x, y)
+    :finger => tab.finger_move(surface, x, y)
   }
 }
 
