@@ -7,7 +7,14 @@ import ./press { Press }
 pub type Part = anchor | chain
 
 // `across` and `down` go from the pointer to the anchor, so that it doesn't jump when it's grabbed.
-pub data Grip { press: Press, raft: Size, part: Part, across: Int, down: Int, is_drag: Bool = false }
+pub data Grip {
+  press: Press,
+  raft: Size,
+  part: Part,
+  across: Int,
+  down: Int,
+  is_drag: Bool = false,
+}
 
 pub var held: Grip? = none
 
