@@ -1,7 +1,7 @@
 // The second half of a double click or tap works nothing that the first half brought under it.
-import test_tabs { BrowserTab, css, wait }
-import ./hands { Hand, Pixel, middle_of, open_for, open_phone, standing }
-import ./watching { watched }
+import test_tabs { BrowserTab, css, role, wait }
+import ./hands { Hand, Pixel, middle_of, open_for, open_phone, Standing, standing }
+import ./watching { adas_miss, watched }
 
 with test_tabs
 
@@ -36,7 +36,7 @@ test "a double click on a near miss watches it, and leaves the slider that comes
   expect standing(tab) == before and tab.texts(css(".days")) == ["8 of 12 good days"]
   wait(1s)
   Hand.mouse.tap(tab, spot)
-  expect tab.value("Chain of Sprat School") == "145"
+  expect tab.value("Chain of Sprat School") == "135"
 }
 
 test "a double tap closes the help, and leaves the slider behind it alone" {
@@ -46,4 +46,110 @@ test "a double tap closes the help, and leaves the slider behind it alone" {
   spot = middle_of(tab, back).plus(0.0, 18.0)
   press_twice(tab, :finger, spot, spot)
   expect not tab.is_visible(back) and standing(tab) == before
+}
+
+fn all_that_shows(tab: BrowserTab) -> (Text, Standing) { (tab.screen(), standing(tab)) }
+
+const controls: List<Text> = [
+  "Chain of Tally House",
+  "Time",
+  "Start over",
+  "Run the tides",
+  "Anchor of Tally House",
+  css(".raft", text: "Rope Works"),
+  css(".dial"),
+  css("#threads .now"),
+]
+
+test "whatever a near miss brings under it, a second press does nothing, even if it slides" {
+  set_time_limit(240s)
+  hand = each(Hand.mouse, Hand.finger)
+  tab = open_for(hand, 1366, 800)
+  tab.type("Chain of Rope Works", "25")
+  tab.click(css("header .tag", text: "Ada"))
+  misses = ["monday", "tuesday"].map(day => css(".diary.{day} .near:not(.near ~ *)"))
+  for control in controls {
+    // A single press shows where the control will be, and what the page should be left showing.
+    bring_to(tab, misses[0], 400.0)
+    tab.click(misses[0])
+    spot = middle_of(tab, control)
+    miss = misses[if spot.x < 683.0 { 0 } else { 1 }]
+    bring_to(tab, miss, spot.y)
+    hand.tap(tab, spot)
+    after_one = all_that_shows(tab)
+    wait(1s)
+
+    bring_to(tab, miss, spot.y)
+    hand.tap(tab, spot)
+    wait(120ms)
+    hand.drag(tab, spot, spot.plus(if hand == :mouse { 6.0 } else { 20.0 }, 0.0))
+    expect all_that_shows(tab) == after_one
+    wait(1s)
+  }
+}
+
+type Button = close_help | stop_watching | show_more | next_harbor | dismiss
+
+// Brings a button into sight that goes, or moves, when it's pressed.
+fn offer(tab: BrowserTab, button: Button) -> Text {
+  match button {
+    :close_help => {
+      open_help_to_its_foot(tab)
+      back
+    }
+    :stop_watching => {
+      tab.click(adas_miss)
+      "Stop watching"
+    }
+    :show_more => {
+      tab.click(role(:tab, "Grand Roads"))
+      bring_to(tab, css(".monday .more"), 400.0)
+      css(".monday .more")
+    }
+    :next_harbor => {
+      tab.type("Chain of Kipper Row", "260")
+      bring_to(tab, "Next harbor", 400.0)
+      "Next harbor"
+    }
+    :dismiss => {
+      tab.visit("/?plan=flotsam")
+      "Dismiss"
+    }
+  }
+}
+
+test "on a button that goes or moves, two taps do what one does, though they land a little apart" {
+  set_time_limit(120s)
+  button = Button.all[each(0..Button.all.size)]
+  var pages = List<(Text, Standing)>()
+  for is_double in [false, true] {
+    tab = open_phone()
+    spot = middle_of(tab, offer(tab, button))
+    wait(1s)
+    Hand.finger.tap(tab, spot)
+    wait(200ms)
+    if is_double { Hand.finger.tap(tab, spot.plus(-12.0, 16.0)) }
+    wait(1s)
+    pages.push(all_that_shows(tab))
+    tab.store(:local, "moorings", none)
+    tab.close()
+  }
+
+  expect pages[1] == pages[0]
+}
+
+test "quick presses all count on a button that stays put, on its neighbor, and far away" {
+  hand = each(Hand.mouse, Hand.finger)
+  tab = open_for(hand, 390, 800)
+  for chain in ["210", "220", "230"] { tab.type("Chain of Kipper Row", chain) }
+
+  for button in ["Undo", "Undo", "Undo", "Redo"] {
+    hand.tap(tab, middle_of(tab, button))
+    wait(120ms)
+  }
+
+  expect tab.value("Chain of Kipper Row") == "210"
+  open_help_to_its_foot(tab)
+  press_twice(tab, hand, middle_of(tab, back), middle_of(tab, "Start over"))
+  expect tab.value("Chain of Kipper Row") == "200"
 }
