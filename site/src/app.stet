@@ -6,6 +6,7 @@ import ./state/grip
 import ./state/planner
 import ./views/chart { Chart }
 import ./views/commands { carry_out, commands }
+import ./views/double_presses { drop_stray_presses }
 import ./views/gazette { Gazette }
 import ./views/harbor_tabs { HarborTabs }
 import ./views/help { Help }
@@ -22,7 +23,7 @@ view Page() {
     if @listener.press(key, commands) is some(order) { carry_out(order) }
   }
 
-  <main class="light" on.keydown={hear(event)}>
+  <main class="light" on.mount={drop_stray_presses()} on.keydown={hear(event)}>
     <header>
       <h1>"Moorings " <i>"for a Drifting City"</i></h1>
       <HarborTabs/>
