@@ -2,6 +2,7 @@
 // saved and what can be undone. A plan is known by Kipper Row's chain.
 import random
 import test_tabs { BrowserTab, css, open_tab, role }
+import ../views/link_warning { warning }
 
 with test_tabs
 
@@ -152,6 +153,8 @@ fn check_session(steps: [Step]) {
     take_step(step, tab, other, edit model)
     expect tab.value(slider) == "{model.now.shown.meters}"
     expect other.value(slider) == "{model.now.saved.meters}"
+    expect tab.is_visible(warning) == (model.now.shown != model.now.saved)
+    expect not other.is_visible(warning)
     expect tab.is_disabled("Undo") == model.past.is_empty()
     expect tab.is_disabled("Redo") == model.future.is_empty()
     if model.best is some(best) {

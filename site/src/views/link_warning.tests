@@ -1,5 +1,5 @@
 // The warning that a link's plan is on show in place of the player's own.
-import test_tabs { BrowserTab, css, open_tab, wait }
+import test_tabs { BoundingBox, BrowserTab, css, open_tab, wait }
 import ./hands { Hand, anchor_of, friends_link, make_my_plan, on_chart, open_for }
 
 with test_tabs
@@ -28,4 +28,42 @@ test "a link to the very plan that one already has gives no warning" {
   tab.type("Chain of Kipper Row", "255")
   tab.visit(friends_link)
   expect not tab.is_visible(warning)
+}
+
+fn controls(tab: BrowserTab) -> List<BoundingBox> {
+  tab.bounding_boxes(css("#chart, main > header button, .transport > *, aside :is(header, input)"))
+}
+
+test "the warning is in sight as the page opens, and covers nothing" {
+  (hand, width, height) = each(
+    (Hand.mouse, 1366, 768),
+    (Hand.finger, 390, 800),
+    (Hand.finger, 320, 568),
+    (Hand.finger, 844, 390),
+  )
+  tab = open_for(hand, width, height)
+  tab.visit(friends_link)
+  box = tab.bounding_box(css("main :not(:has(*))", text: warning))
+  expect box.x >= 0.0 and box.x + box.width <= F64(width)
+  expect box.y >= 0.0 and box.y + box.height <= F64(height)
+  expect not controls(tab).any(control => control.overlaps(box))
+}
+
+test "the warning stays through a drag, and no control moves as it goes or comes back" {
+  (hand, width) = each((Hand.mouse, 1366), (Hand.finger, 390))
+  tab = open_for(hand, width, 1000)
+  tab.visit(friends_link)
+  (before, anchor) = (controls(tab), on_chart(tab, 520.0, 310.0))
+  hand.press(tab, anchor)
+  hand.slide(tab, anchor.plus(-30.0, 0.0))
+  expect tab.is_visible(warning) and controls(tab) == before
+  hand.lift(tab)
+  expect not tab.is_visible(warning) and controls(tab) == before
+  tab.click("Undo")
+  expect tab.is_visible(warning) and controls(tab) == before
+
+  // Another tab can make the link's plan one's own at any moment.
+  hand.press(tab, anchor)
+  open_tab("/").type("Chain of Kipper Row", "255")
+  expect not tab.is_visible(warning) and controls(tab) == before
 }
