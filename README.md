@@ -34,7 +34,9 @@ It's written in Stet, whose pages are experimental. This one has only been tried
   over leaves it alone.
 - **Undo** lasts until you reload or leave the harbor, or another tab changes that harbor's plan.
 - **Share a plan** as a link. Opening one leaves your own plan and your best alone. Once you change
-  it, it's saved in place of yours.
+  it, it's saved in place of yours. A warning above the chart says so for as long as the link's plan
+  is on show, and through a drag until you let go. Its room stays until you leave the harbor or
+  reload, so that nothing moves as it goes or as Undo brings it back.
 
 ## The rules
 

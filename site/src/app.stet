@@ -11,6 +11,7 @@ import ./views/gazette { Gazette }
 import ./views/harbor_tabs { HarborTabs }
 import ./views/help { Help }
 import ./views/ledger { Ledger }
+import ./views/sharing { LinkWarning }
 import ./views/threads { Threads }
 import ./views/transport { Transport }
 import ./views/watching { WatchLine }
@@ -37,6 +38,7 @@ view Page() {
 
 view Desk() {
   <div class="desk">
+    <LinkWarning/>
     <div class="stack"><Chart/><WatchLine/><Transport/></div>
     <Ledger/>
     <Threads/>

@@ -26,6 +26,9 @@ var chosen_harbor: Size = harbors.find_where(it => it.id == @store.value.last_ha
 // A plan from a link. It's only looked at, and isn't saved or scored until the player changes it.
 var shared: LawfulPlan? = none
 
+// Whether this harbor was opened with one, which Undo or Redo may then bring back.
+pub var has_had_shared = false
+
 // The plan as it is partway through a gesture, which will either keep it or discard it.
 var draft: LawfulPlan? = none
 
@@ -48,6 +51,7 @@ pub live selected: Size = @picked else @harbor.districts.find_where(it => not it
 pub live forecast = Outcome.of(@harbor, @moorings)
 pub live fates = fates_of(@forecast)
 pub live is_solved = are_all_content(@forecast.journeys)
+pub live is_shared = @shared is not none
 pub live has_draft = @draft is not none
 pub live can_undo = @history.can_undo()
 pub live can_redo = @history.can_redo()
@@ -62,6 +66,7 @@ pub live is_at_best = @shared is none and @draft is none and @best_plan == @kept
 pub fn open_harbor(index: Size) {
   @chosen_harbor = index
   @shared = none
+  @has_had_shared = false
   @draft = none
   @picked = none
   @history.clear()
@@ -78,6 +83,7 @@ fn show_shared(plan: LawfulPlan) {
   @history.record(@stage)
   @last_kept = @kept
   @shared = plan
+  @has_had_shared = true
 }
 
 // If another tab has changed this harbor's plan, undoing an earlier step would erase its work.

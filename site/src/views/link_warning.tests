@@ -43,7 +43,7 @@ test "the warning is in sight as the page opens, and covers nothing" {
   )
   tab = open_for(hand, width, height)
   tab.visit(friends_link)
-  box = tab.bounding_box(css("main :not(:has(*))", text: warning))
+  box = tab.bounding_box(css(".link-warning", text: warning))
   expect box.x >= 0.0 and box.x + box.width <= F64(width)
   expect box.y >= 0.0 and box.y + box.height <= F64(height)
   expect not controls(tab).any(control => control.overlaps(box))
@@ -52,6 +52,9 @@ test "the warning is in sight as the page opens, and covers nothing" {
 test "the warning stays through a drag, and no control moves as it goes or comes back" {
   (hand, width) = each((Hand.mouse, 1366), (Hand.finger, 390))
   tab = open_for(hand, width, 1000)
+
+  // The harbor's tab grows when it's first solved, so that's done beforehand.
+  tab.type("Chain of Kipper Row", "280")
   tab.visit(friends_link)
   (before, anchor) = (controls(tab), on_chart(tab, 520.0, 310.0))
   hand.press(tab, anchor)

@@ -13,14 +13,18 @@ task open_shared_plan {
   router.replace("/")
   if link.parse(text) is some(plan) {
     planner.open_shared(plan)
-    if planner.can_undo {
-      toasts.show(
-        "This plan came from a link. Changing it replaces yours, and Undo brings yours back."
-      )
-    }
   } else {
     toasts.show("That link has no plan that can be moored.", kind: :warning)
   }
+}
+
+// It keeps its room while it's hidden, so that the chart and the controls below it never move.
+pub view LinkWarning() {
+  if not planner.has_had_shared { return }
+  <p class="link-warning" class.gone={not planner.is_shared} role="alert">
+    <Icon name={icons.link}/>
+    "This plan came from a link. Changing it replaces yours, and Undo brings yours back."
+  </p>
 }
 
 action copy_link() {
