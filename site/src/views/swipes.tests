@@ -1,6 +1,8 @@
 // Which touches on the chart scroll the page, and which drag.
-import test_tabs { css, wait }
-import ./hands { Hand, Pixel, anchor_of, on_chart, open_for, scrolled, standing }
+import test_tabs { BrowserTab, css, role }
+import ./hands {
+  Hand, Pixel, anchor_of, chart, deck_of, middle_of, on_chart, open_for, scrolled, standing,
+}
 import ./watching { adas_miss, watched }
 
 with test_tabs
@@ -25,4 +27,54 @@ test "on a phone held sideways, swipes lead from the chart to the sliders, and a
   tab.scroll_by("Chain of Kipper Row", 0.0, at_the_chart - scrolled(tab))
   Hand.finger.drag(tab, on_chart(tab, 520.0, 310.0), on_chart(tab, 520.0, 360.0))
   expect anchor_of(tab, "Kipper Row") == "translate(520 360)" and scrolled(tab) == at_the_chart
+}
+
+// Scrolls the spot to the middle of the window, swipes up from it, and says if the page followed.
+fn swipe_scrolls(tab: BrowserTab, spot: Pixel, height: Int) -> Bool {
+  was_at = scrolled(tab)
+  tab.scroll_by(chart, 0.0, (spot.y - F64(height / 2)).round())
+  (offset, start) = (scrolled(tab), spot.plus(0.0, was_at - scrolled(tab)))
+  Hand.finger.drag(tab, start, start.plus(0.0, -60.0))
+  scrolled(tab) != offset
+}
+
+test "at any size, a swipe on the chart drags what can be moved, and otherwise only scrolls" {
+  set_time_limit(120s)
+  (width, height) = each((390, 800), (844, 390), (1180, 820))
+  tab = open_for(:finger, width, height)
+  tab.click(role(:tab, "The Gut"))
+  before = standing(tab)
+
+  // These are open water, the shore, the tide's dial, and a fixed raft and its anchor.
+  for (x, y) in [(120.0, 500.0), (-15.0, 600.0), (1038.0, 62.0), (780.0, 350.0), (320.0, 310.0)] {
+    expect swipe_scrolls(tab, on_chart(tab, x, y), height)
+    expect standing(tab) == before
+  }
+
+  for handle in 0..4 {
+    tab.click(css("li button", text: "Minnow School"))
+    tab.scroll_by(css("aside h2"), 0.0, -5000.0)
+    spot = match handle {
+      0 => deck_of(tab, 3)
+      1 => middle_of(tab, css("#chart text", text: "Old Tub"))
+      2 => on_chart(tab, 550.0, 400.0)
+      else => on_chart(tab, 550.0, 590.0)
+    }
+
+    expect not swipe_scrolls(tab, spot, height)
+    expect standing(tab).saved != before.saved
+    tab.click("Undo")
+    expect standing(tab).anchors == before.anchors and standing(tab).chains == before.chains
+  }
+}
+
+test "a second finger on the water neither scrolls the page nor ends the first one's drag" {
+  tab = open_for(:finger, 390, 800)
+  tab.finger_down(chart, 520.0, 310.0)
+  tab.finger_down(chart, 120.0, 500.0, finger: 2)
+  tab.finger_move(chart, 120.0, 200.0, finger: 2)
+  tab.finger_move(chart, 400.0, 310.0)
+  for finger in [2, 1] { tab.finger_up(finger: finger) }
+
+  expect anchor_of(tab, "Kipper Row") == "translate(400 310)" and scrolled(tab) == 0.0
 }
