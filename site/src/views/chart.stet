@@ -26,7 +26,8 @@ fn drag(event: PointerEvent) {
 }
 
 pub view Chart() {
-  // A finger's short drag also ends in a click, on whatever now lies where it began.
+  // Such a press mustn't scroll the page, and browsers differ on touch-action inside an <svg>. Nor
+  // may it drop an anchor, though a finger's short drag ends in a click on whatever is left there.
   var began_on_handle = false
 
   live spots = raft_spots(planner.forecast.frames, playback.time)
@@ -48,6 +49,7 @@ pub view Chart() {
     aria-label="Chart of {planner.harbor.name}"
     on.pointerdown={@began_on_handle = grip.held is not none}
     on.pointermove={drag(event)}
+    on.touchmove={if @began_on_handle { event.prevent_default() }}
     on.pointerup={grip.release(event.id)}
     on.pointercancel={grip.cancel()}
   >
