@@ -1,5 +1,6 @@
 // How a drag ends, whatever is being dragged.
 import test_tabs { BrowserTab, css, open_tab }
+import ./hands { make_my_plan }
 
 with test_tabs
 
@@ -95,4 +96,29 @@ test "a slider whose touch is interrupted leaves the saved plan on show" {
   expect tab.value(slider) != "200"
   tab.cancel_touch()
   expect plan_on_show(tab) == plan_on_show(open_tab("/"))
+}
+
+test "a slider's drag that's given up stays given up, and the next one works" {
+  tab = open_tab("/")
+  make_my_plan(tab)
+  tab.visit("/?plan=herring-sound_520.310.270_750.290.100_580.130.50_760.470.20")
+  mine = tab.stored(:local, "moorings")
+  point_on_slider(tab, 270.0)
+  tab.pointer_down()
+  point_on_slider(tab, 130.0)
+  expect tab.value(slider) == "130"
+  tab.press(each("escape", "ctrl+z"))
+  box = tab.bounding_box(slider)
+  tab.point_at(slider, 8.0 + (box.width - 16.0) * 110.0 / 280.0 - 20.0, box.height / 2.0 + 1.0)
+  tab.pointer_up()
+  expect tab.value(slider) == "270" and tab.texts(css(".length"))[0] == "270 m"
+  expect tab.texts(css(".days")) == ["12 of 12 good days"]
+  expect tab.stored(:local, "moorings") == mine
+
+  point_on_slider(tab, 270.0)
+  tab.pointer_down()
+  point_on_slider(tab, 255.0)
+  tab.pointer_up()
+  tab.reload()
+  expect plan_on_show(tab) == (some("translate(520 310)"), ["255 m", "100 m", "50 m", "20 m"])
 }
