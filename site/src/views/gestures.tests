@@ -1,6 +1,6 @@
 // How a drag ends, whatever is being dragged.
 import test_tabs { BrowserTab, css, open_tab }
-import ./hands { make_my_plan }
+import ./hands { Hand, Pixel, make_my_plan, on_chart, open_for, standing }
 
 with test_tabs
 
@@ -121,4 +121,47 @@ test "a slider's drag that's given up stays given up, and the next one works" {
   tab.pointer_up()
   tab.reload()
   expect plan_on_show(tab) == (some("translate(520 310)"), ["255 m", "100 m", "50 m", "20 m"])
+}
+
+// The same as point_along, as a place in the window.
+fn along(tab: BrowserTab, handle: Handle, meters: F64) -> Pixel {
+  box = tab.bounding_box(slider)
+  match handle {
+    :thumb => Pixel {
+      x: box.x + 8.0 + (box.width - 16.0) * (180.0 + meters) / 280.0,
+      y: box.y + box.height / 2.0,
+    }
+    :circle => on_chart(tab, 320.0 - meters, 310.0)
+    :anchor => on_chart(tab, 520.0 - meters, 310.0)
+  }
+}
+
+test "any drag, given up at any point, leaves no trace however it goes on" {
+  set_time_limit(120s)
+  (hand, handle) = (each(Hand.mouse, Hand.finger), Handle.all[each(0..Handle.all.size)])
+  tab = open_for(hand, 1440, 900)
+  tab.type("Chain of Rope Works", "30")
+  tab.click(css("li button", text: "Kipper Row"))
+  before = standing(tab)
+  ways: List<List<F64>> = [[], [50.0], [50.0, 0.0]]
+  for key in ["escape", "ctrl+z", "ctrl+shift+z"] {
+    for way in ways {
+      hand.press(tab, along(tab, handle, 0.0))
+      for meters in way { hand.slide(tab, along(tab, handle, meters)) }
+
+      tab.press(key)
+      hand.slide(tab, along(tab, handle, 80.0))
+      expect standing(tab) == before and tab.value(slider) == "200"
+      hand.lift(tab)
+      expect standing(tab) == before and tab.value(slider) == "200"
+    }
+  }
+
+  // The keys and the next drag work as usual.
+  tab.press_in(slider, "left")
+  expect tab.texts(css(".length"))[0] == "195 m"
+  tab.press("right")
+  before_drag = standing(tab)
+  hand.drag(tab, along(tab, handle, 0.0), along(tab, handle, 50.0))
+  expect standing(tab).saved != before_drag.saved
 }
