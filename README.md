@@ -18,6 +18,8 @@ It's written in Stet, whose pages are experimental. This one has only been tried
 - **A press only selects** until it has been 8 px from where it began, or 3 px for a mouse. From then
   on it's a drag, and can come back to make the smallest move. That goes for a raft, its name, its
   anchor and the gold circle.
+- **Give up a drag** with Escape, Undo or Redo. It stays given up until you let go, and a slider
+  shows the chain in use.
 - **Swipe** from the water, the shore or a fixed raft to scroll the page. That changes nothing.
 - **Run the tides** to watch the two days, or drag along the threads to any moment.
 - **Read the report,** which follows every change. Each journey is a thread through time, the

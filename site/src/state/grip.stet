@@ -1,4 +1,4 @@
-// What the pointer is dragging on the chart. Places here are in meters.
+// What the pointer is dragging, on the chart or among the sliders. Places here are in meters.
 import ../rules/drift { longest_chain, shortest_chain }
 import ../rules/plan { chain_step }
 import ./planner
@@ -17,6 +17,11 @@ pub data Grip {
 }
 
 pub var held: Grip? = none
+
+// The rafts whose sliders are being dragged.
+pub var sliders = Set<Size>()
+
+pub live has_hold = @held is not none or not @sliders.is_empty()
 
 pub fn grab(press: Press, raft: Size, part: Part, x: Int, y: Int) {
   // A second finger doesn't take over from the first.
@@ -52,7 +57,12 @@ pub fn release(pointer: Int) {
   planner.keep_draft()
 }
 
+pub fn grab_slider(raft: Size) { @sliders.add(raft) }
+
+pub fn release_slider(raft: Size) { _ = @sliders.swap_remove(raft) }
+
 pub fn cancel() {
   @held = none
+  @sliders.clear()
   planner.discard_draft()
 }

@@ -1,12 +1,14 @@
 // The panel beside the chart: the task, the score, and each raft's chain.
+import browser
 import icons { Icon }
 import ../rules/clock { Day }
-import ../rules/drift { longest_chain, shortest_chain }
+import ../rules/drift { Chain, longest_chain, shortest_chain }
 import ../rules/harbor { District }
 import ../rules/journey { head_counts }
 import ../rules/plan { chain_step, chain_used }
 import ../rules/report { headline }
 import ../rules/verdict { good_days }
+import ../state/grip
 import ../state/planner
 import ../state/playback
 import ./buildings { Building }
@@ -58,21 +60,52 @@ view RaftRow(raft: Size, district: District, aboard: Int) {
     if district.is_fixed {
       <span class="fixed"><Icon name={icons.lock}/>"Fixed"</span>
     } else {
-      <input
-        type="range"
-        aria-label="Chain of {district.name}"
-        min={shortest_chain}
-        max={longest_chain}
-        step={chain_step}
-        value={@chain}
-        on.input={planner.try_chain(raft, value)}
-        on.change={planner.keep_draft()}
-        on.pointercancel={planner.discard_draft()}
-      />
+      <ChainSlider raft={raft} name={district.name} chain={@chain}/>
     }
     <span class="length">"{@chain} m"</span>
     <span class="aboard">
       <Icon name={icons.user}/>"{aboard}"<span class="sr-only">" aboard"</span>
     </span>
   </li>
+}
+
+view ChainSlider(raft: Size, name: Str, chain: Chain) {
+  var is_pressed = false
+
+  live is_given_up = @is_pressed and not grip.sliders.has(raft)
+
+  fn press(event: PointerEvent) {
+    if event.button != 0 { return }
+    @is_pressed = true
+    grip.grab_slider(raft)
+  }
+
+  // The browser goes on dragging the thumb until it's let go, so it has to be put back each time.
+  fn put_back(handle: EventHandle) {
+    if browser.event_of(handle)?.target?.as<HTMLInputElement>() is some(input) {
+      input.value = "{chain}"
+    }
+  }
+
+  fn let_go() {
+    @is_pressed = false
+    grip.release_slider(raft)
+  }
+
+  <input
+    type="range"
+    aria-label="Chain of {name}"
+    min={shortest_chain}
+    max={longest_chain}
+    step={chain_step}
+    value={chain}
+    on.pointerdown={press(event)}
+    on.input={if @is_given_up { put_back(event.handle) } else { planner.try_chain(raft, value) }}
+    on.change={planner.keep_draft()}
+    on.pointerup={let_go()}
+    on.pointercancel={
+      let_go()
+      planner.discard_draft()
+    }
+  />
 }
