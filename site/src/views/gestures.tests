@@ -1,5 +1,5 @@
 // How a drag ends, whatever is being dragged.
-import test_tabs { BrowserTab, css, open_tab }
+import test_tabs { BrowserTab, css, open_tab, role }
 import ./hands { Hand, Pixel, make_my_plan, on_chart, open_for, standing }
 
 with test_tabs
@@ -164,4 +164,26 @@ test "any drag, given up at any point, leaves no trace however it goes on" {
   before_drag = standing(tab)
   hand.drag(tab, along(tab, handle, 0.0), along(tab, handle, 50.0))
   expect standing(tab).saved != before_drag.saved
+}
+
+test "no control moves in a slider's drag, though the headline above it grows or shrinks" {
+  set_time_limit(120s)
+  tab = open_for(:finger, 390, 1200)
+  tab.click(role(:tab, "Grand Roads"))
+  (academy, controls) = ("Chain of Academy", css("#chart, input, aside li button"))
+  var heights = List<F64>()
+  for (from, to) in [(60.0, 240.0), (240.0, 60.0)] {
+    (before, box) = (tab.bounding_boxes(controls), tab.bounding_box(academy))
+    tab.finger_down(academy, box.width * (from - 20.0) / 280.0, box.height / 2.0)
+    for meters in [20.0, 150.0, 300.0, to] {
+      tab.finger_move(academy, box.width * (meters - 20.0) / 280.0, box.height / 2.0)
+      expect tab.bounding_boxes(controls) == before
+    }
+
+    tab.finger_up()
+    heights.push(tab.bounding_box(css(".verdict")).height)
+  }
+
+  // Once the slider is let go, the headline has all the room that it needs.
+  expect heights[0] > 1.5 * heights[1]
 }
