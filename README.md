@@ -77,6 +77,8 @@ don't tangle.
   rafts are in their outlines then, and their own names serve: the outlines pass behind them, and
   on a phone each goes on the side away from the gap if there's room.
 - **The pilot's words** keep off the rafts' names.
+- **The headline by the score keeps its height** while a slider is dragged, so that the sliders stay
+  put. A longer one is cut short until you let go.
 - **On a phone,** the rafts' names are drawn large, each in the nearest place that has room, and
   every harbor's tab is in sight.
 - **An hour's mark is left out** if it would overlap an earlier one, one of those large names, or an

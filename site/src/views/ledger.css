@@ -16,7 +16,7 @@ h2 { flex: 1; font-size: 1.45rem; line-height: 1.1 }
 .score b { font: 700 1.3rem var(--font-heading); font-variant-numeric: lining-nums }
 .bar { grid-column: 1 / -1; border-radius: 3px; background: var(--ruling); overflow: hidden }
 .bar div { height: 6px; background: var(--good); transition: width 0.25s }
-.verdict { grid-column: 1 / -1; color: var(--bad); font-weight: 600 }
+.verdict { grid-column: 1 / -1; color: var(--bad); font-weight: 600; overflow: hidden }
 .solved .verdict { color: var(--good) }
 .solved { border-color: var(--good); background: #e6f3e2 }
 

@@ -1,6 +1,7 @@
 // The panel beside the chart: the task, the score, and each raft's chain.
 import browser
 import icons { Icon }
+import page
 import ../rules/clock { Day }
 import ../rules/drift { Chain, longest_chain, shortest_chain }
 import ../rules/harbor { District }
@@ -15,6 +16,9 @@ import ./buildings { Building }
 import ./commands { HistoryButtons }
 import ./pilotage { NextStep, Par }
 import ./sharing { ShareButton }
+
+// The headline keeps its height while a slider is dragged, so that the sliders below it don't move.
+var headline_height = 0.0
 
 pub view Ledger() {
   live aboard = head_counts(planner.forecast.journeys, planner.moorings.size, playback.tick)
@@ -45,7 +49,9 @@ view Score() {
     <p class="days"><b>"{@good} of {@possible}"</b>" good days"</p>
     <p class="spent"><b>"{chain_used(planner.moorings).with_commas()} m"</b>" of chain"</p>
     <div class="bar"><div style.width="{100 * @good / @possible}%"></div></div>
-    <p class="verdict">{headline(planner.harbor, planner.forecast.journeys)}</p>
+    <p class="verdict" style.height={if grip.sliders.is_empty() { none } else { "{@headline_height}px" }}>
+      {headline(planner.harbor, planner.forecast.journeys)}
+    </p>
   </div>
 }
 
@@ -77,6 +83,7 @@ view ChainSlider(raft: Size, name: Str, chain: Chain) {
   fn press(event: PointerEvent) {
     if event.button != 0 { return }
     @is_pressed = true
+    @headline_height = page.rect(".verdict")?.height else panic("the score is always drawn")
     grip.grab_slider(raft)
   }
 
