@@ -30,6 +30,9 @@ pub view Chart() {
   // may it drop an anchor, though a finger's short drag ends in a click on whatever is left there.
   var began_on_handle = false
 
+  // A touch calls this too, since a double tap's second pointerdown may be dropped.
+  fn note_press() { @began_on_handle = grip.held is not none }
+
   live spots = raft_spots(planner.forecast.frames, playback.time)
 
   // Each kind of word keeps clear of those before it.
@@ -47,7 +50,8 @@ pub view Chart() {
     viewBox="{-margin} {-margin} {chart_width} {chart_height}"
     role="group"
     aria-label="Chart of {planner.harbor.name}"
-    on.pointerdown={@began_on_handle = grip.held is not none}
+    on.pointerdown={note_press()}
+    on.touchstart={note_press()}
     on.pointermove={drag(event)}
     on.touchmove={if @began_on_handle { event.prevent_default() }}
     on.pointerup={grip.release(event.id)}

@@ -78,3 +78,15 @@ test "a second finger on the water neither scrolls the page nor ends the first o
 
   expect anchor_of(tab, "Kipper Row") == "translate(400 310)" and scrolled(tab) == 0.0
 }
+
+test "a swipe straight after a tap on a near miss scrolls, whatever was dragged before" {
+  tab = open_for(:finger, 844, 390)
+  Hand.finger.drag(tab, on_chart(tab, 520.0, 310.0), on_chart(tab, 500.0, 310.0))
+  tab.click("Undo")
+  tab.focus(adas_miss)
+  (before, spot) = (standing(tab), Pixel { x: 120.0, y: middle_of(tab, adas_miss).y })
+  Hand.finger.tap(tab, spot)
+  at_the_chart = scrolled(tab)
+  Hand.finger.drag(tab, spot, spot.plus(0.0, -100.0))
+  expect watched(tab).size == 1 and scrolled(tab) > at_the_chart and standing(tab) == before
+}
