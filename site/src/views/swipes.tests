@@ -11,7 +11,7 @@ test "on a phone held sideways, swipes lead from the chart to the sliders, and a
   set_time_limit(120s)
   tab = open_for(:finger, 844, 390)
   before = standing(tab)
-  tab.tap(adas_miss)
+  tab.tap(css(".misses.monday h4 + .miss"))
   (at_the_chart, water) = (scrolled(tab), Pixel { x: 120.0, y: 300.0 })
   Hand.finger.drag(tab, water, water.plus(0.0, -200.0))
   expect scrolled(tab) > at_the_chart + 150.0
@@ -22,7 +22,7 @@ test "on a phone held sideways, swipes lead from the chart to the sliders, and a
   slider = tab.bounding_box("Chain of Kipper Row")
   expect slider.y >= 0.0 and slider.y + slider.height <= 390.0
   expect standing(tab) == before
-  expect watched(tab) == ["Ada, Monday, to Kipper Row: 16 m apart at 21:10"]
+  expect watched(tab) == ["Ada, Monday, to Tally House: 10 m apart at 08:55"]
 
   tab.scroll_by("Chain of Kipper Row", 0.0, at_the_chart - scrolled(tab))
   Hand.finger.drag(tab, on_chart(tab, 520.0, 310.0), on_chart(tab, 520.0, 360.0))
