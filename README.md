@@ -9,7 +9,8 @@ beat.
     stet test           # runs the tests, some of them in Chromium
     stet prove          # proves the claims
 
-It's written in Stet, whose pages are experimental. This one has only been tried in Chromium.
+It's written in Stet, whose pages are experimental. This one has only been tried in Chromium, and
+touch only in its emulation.
 
 ## How to use it
 
@@ -36,6 +37,7 @@ It's written in Stet, whose pages are experimental. This one has only been tried
   bests are saved in the browser, one for each harbor. On a tie the earlier plan stays, and Start
   over leaves it alone.
 - **Undo** lasts until you reload or leave the harbor, or another tab changes that harbor's plan.
+  It goes back 1,000 steps at most.
 - **Share a plan** as a link. Opening one leaves your own plan and your best alone. Once you change
   it, it's saved in place of yours. A warning above the chart says so for as long as the link's plan
   is on show, and through a drag until you let go. Its room stays until you leave the harbor or
@@ -83,6 +85,12 @@ don't tangle.
   every harbor's tab is in sight.
 - **An hour's mark is left out** if it would overlap an earlier one, one of those large names, or an
   outline's label.
+
+Two rules for the controls must always hold:
+
+- **A press that only selects, watches or scrolls, or a drag that's given up,** changes no plan,
+  saves none and is no step for Undo.
+- **Whenever a link's plan is on show in place of yours,** the page says so.
 
 ### Proved
 
@@ -139,6 +147,9 @@ These are only tested:
   drawn from one list of where a resident is at each tick.
 - **Watching a trip:** that it follows the plan, leaves the clock, Undo and storage alone, and ends
   when it should.
+- **The two rules for the controls.** Slips, double presses, swipes and drags that are given up are
+  tried in Chromium, on each kind of handle. The link's warning is checked at every step of the
+  sessions below.
 - **All that the page shows and does.** That includes the drawings, passing the plan in use to the
   rules, which plan Undo brings back, when a plan is kept, that "Back to my best" uses the best's
   plan, and the way that a link's text gets through the address and a plan through storage.
@@ -177,4 +188,5 @@ rules/proofs/.
 
 The page uses Stet's look, data table, tabs, dialog, toasts, tooltips, shortcuts, icons and undo. It
 leaves out extra/zoomable, since a drag and the arrow keys already move anchors on the chart, and
-extra/panes, since the chart has a fixed shape and the page scrolls.
+extra/panes, since the chart has a fixed shape and the page scrolls. A link's warning isn't a toast,
+since it has to stay and cover nothing.

@@ -1,5 +1,7 @@
 # Reviews
 
+Bugs 1, 3, 5, 6 and 7 have since been fixed. Bugs 2, 4, 8 and 9 are open.
+
 ## 2027-01-08, of commit 0ba780d
 
 Four bugs, all in the controls. None was found in the rules. Each was seen in Chromium, both under
