@@ -30,7 +30,8 @@ touch only in its emulation.
   plan. Closing one gap may open another, so keep an eye on the score. "Stop watching", leaving the
   harbor or reloading ends the watch. It's no step for Undo, and isn't saved or shared.
 - **A double click or tap** works nothing that its first press brought under the pointer. If a
-  button has moved or gone, a press within 48 px and half a second of the first is dropped.
+  button has moved or gone, a press within 48 px and half a second of the first is dropped,
+  unless a key came between them.
 - **Ask the pilot** if you're stuck. The pilot marks the first raft whose spot is free, or else the
   first that's left. A mark whose spot isn't free is a red cross, and names the rafts in the way.
 - **Back to my best** makes the plan that earned your best yours again, as one step. Plans and

@@ -61,4 +61,7 @@ pub fn drop_stray_presses() {
   window.on_touchstart(touch => hear_touch(touch), capture: true, passive: false)
   window.on_mousedown(press => drop_if_stray(press), capture: true)
   window.on_click(click => hear_click(click), capture: true)
+
+  // Two presses with a key between them aren't a double press.
+  window.on_keydown(key => if not key.repeat { @recent = none }, capture: true)
 }
