@@ -49,7 +49,10 @@ view Score() {
     <p class="days"><b>"{@good} of {@possible}"</b>" good days"</p>
     <p class="spent"><b>"{chain_used(planner.moorings).with_commas()} m"</b>" of chain"</p>
     <div class="bar"><div style.width="{100 * @good / @possible}%"></div></div>
-    <p class="verdict" style.height={if grip.sliders.is_empty() { none } else { "{@headline_height}px" }}>
+    <p
+      class="verdict"
+      style.height={if grip.sliders.is_empty() { none } else { "{@headline_height}px" }}
+    >
       {headline(planner.harbor, planner.forecast.journeys)}
     </p>
   </div>
