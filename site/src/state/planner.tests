@@ -1,4 +1,6 @@
 import test_tabs { css, open_tab, role }
+import ../views/readings { anchor_of }
+import ../views/setups { saved_plan }
 
 with test_tabs
 
@@ -38,7 +40,7 @@ test "a district that's moored for good can't be moved" {
   tab = open_tab("/")
   tab.click(role(:tab, "The Gut"))
   tab.press_in("Anchor of Cannery", "down")
-  expect tab.attribute("Anchor of Cannery", "transform") == "translate(780 310)"
+  expect anchor_of(tab, "Cannery") == "translate(780 310)"
   expect tab.count(css("aside input")) == 2
 }
 
@@ -58,12 +60,6 @@ test "a saved plan that's damaged or unlawful gives way to the starting one" {
   expect tab.texts(css(".length")) == ["200 m", "100 m", "50 m", "20 m"]
 }
 
-// Herring Sound's plan as it's saved, with a short chain on Kipper Row.
-fn saved_with_kipper_row_at(x: Int) -> Text {
-  others = `{"x":750,"y":290,"chain":100},{"x":580,"y":130,"chain":50},{"x":760,"y":470,"chain":20}`
-  `{"plans":{"herring-sound":[{"x":` + "{x}" + `,"y":310,"chain":90},` + others + "]}}"
-}
-
 test "a whole saved plan is used only if it's lawful, whether it comes by reload or from a tab" {
   tab = open_tab("/")
   (x, chain) = each(
@@ -74,7 +70,7 @@ test "a whole saved plan is used only if it's lawful, whether it comes by reload
     (59, "200"),
     (Int.max_value(), "200"),
   )
-  tab.store(:local, "moorings", saved_with_kipper_row_at(x))
+  tab.store(:local, "moorings", `{"plans":{"herring-sound":` + saved_plan(90, east: x) + "}}")
   if each(true, false) { tab.reload() }
   expect tab.value("Chain of Kipper Row") == chain
 }

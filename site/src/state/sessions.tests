@@ -2,7 +2,8 @@
 // saved and what can be undone. A plan is known by Kipper Row's chain.
 import random
 import test_tabs { BrowserTab, css, open_tab, role }
-import ../views/link_warning { warning }
+import ../views/readings { link_warning }
+import ../views/setups { link_with_chain }
 
 with test_tabs
 
@@ -101,7 +102,7 @@ fn take_step(step: Step, tab: BrowserTab, other: BrowserTab, edit model: Model) 
       model.change_to(length)
     }
     :open_link(length) => {
-      tab.visit("/?plan=herring-sound_520.310.{length.meters}_750.290.100_580.130.50_760.470.20")
+      tab.visit(link_with_chain(length.meters))
       model.look_at(length)
     }
     :start_over => {
@@ -153,8 +154,8 @@ fn check_session(steps: [Step]) {
     take_step(step, tab, other, edit model)
     expect tab.value(slider) == "{model.now.shown.meters}"
     expect other.value(slider) == "{model.now.saved.meters}"
-    expect tab.is_visible(warning) == (model.now.shown != model.now.saved)
-    expect not other.is_visible(warning)
+    expect tab.is_visible(link_warning) == (model.now.shown != model.now.saved)
+    expect not other.is_visible(link_warning)
     expect tab.is_disabled("Undo") == model.past.is_empty()
     expect tab.is_disabled("Redo") == model.future.is_empty()
     if model.best is some(best) {

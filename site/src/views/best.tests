@@ -2,6 +2,8 @@ import json
 import test_tabs { BrowserTab, css, open_tab }
 import ../rules/harbors { harbors }
 import ../rules/plan { starting_plan }
+import ./readings { anchor_of }
+import ./setups { friends_link, saved_plan }
 
 with test_tabs
 
@@ -40,7 +42,7 @@ test "on a tie the earlier plan stays, and Start over leaves it alone" {
 test "going back from a better plan in a link, and undoing that, sets no best" {
   tab = open_tab("/")
   tab.type(slider, "270")
-  tab.visit("/?plan=herring-sound_520.310.255_750.290.100_580.130.50_760.470.20")
+  tab.visit(friends_link)
   expect tab.has_text(css(".par"), "Your best, 440 m of chain")
   tab.click(back)
   expect tab.value(slider) == "270"
@@ -61,13 +63,7 @@ test "going back gives up a drag, and the keys still undo it once the button is 
   expect tab.is_disabled(back)
   tab.press("ctrl+z")
   expect tab.value(slider) == "240"
-  expect tab.attribute("Anchor of Kipper Row", "transform") == "translate(520 310)"
-}
-
-// Herring Sound's plan as it's saved, with this chain on Kipper Row.
-fn saved_plan(chain: Int) -> Text {
-  others = `{"x":750,"y":290,"chain":100},{"x":580,"y":130,"chain":50},{"x":760,"y":470,"chain":20}`
-  `[{"x":520,"y":310,"chain":` + "{chain}},{others}]"
+  expect anchor_of(tab, "Kipper Row") == "translate(520 310)"
 }
 
 fn open_with_saved(fields: Str) -> BrowserTab {

@@ -3,18 +3,11 @@ import ../rules/harbors { harbors }
 import ../rules/lawful_plan { LawfulPlan }
 import ../rules/link
 import ../rules/sample_plans { Spread, sample_plan }
+import ./hands { chart }
+import ./readings { anchor_of }
+import ./setups { open_desk }
 
 with test_tabs
-
-const chart = css("#chart")
-
-fn open_chart() -> BrowserTab {
-  tab = open_tab("/")
-  tab.resize(1440, 900)
-  tab
-}
-
-fn anchor_of(tab: BrowserTab, name: Str) -> Text? { tab.attribute("Anchor of {name}", "transform") }
 
 fn begin_drag(tab: BrowserTab, from: (F64, F64), to: (F64, F64)) {
   tab.point_at(chart, from.0, from.1)
@@ -23,7 +16,7 @@ fn begin_drag(tab: BrowserTab, from: (F64, F64), to: (F64, F64)) {
 }
 
 test "an anchor stays where it's let go" {
-  tab = open_chart()
+  tab = open_desk()
   begin_drag(tab, (525.0, 310.0), (305.0, 400.0))
   expect tab.count(css(".clearance")) == 3
   tab.pointer_up()
@@ -34,14 +27,14 @@ test "an anchor stays where it's let go" {
 }
 
 test "dragging a raft moves its anchor just as far" {
-  tab = open_chart()
+  tab = open_desk()
   begin_drag(tab, (790.0, 480.0), (890.0, 500.0))
   tab.pointer_up()
   expect anchor_of(tab, "Rope Works") == "translate(860 490)"
 }
 
 test "dragging the circle lets out chain, up to the longest" {
-  tab = open_chart()
+  tab = open_desk()
   begin_drag(tab, (320.0, 310.0), (270.0, 310.0))
   expect tab.value("Chain of Kipper Row") == "250"
   tab.point_at(chart, 20.0, 310.0)
@@ -51,7 +44,7 @@ test "dragging the circle lets out chain, up to the longest" {
 }
 
 test "Escape gives up a drag" {
-  tab = open_chart()
+  tab = open_desk()
   begin_drag(tab, (520.0, 310.0), (300.0, 400.0))
   tab.press("escape")
   tab.point_at(chart, 200.0, 400.0)
@@ -60,7 +53,7 @@ test "Escape gives up a drag" {
 }
 
 test "a second finger doesn't disturb the first one's drag" {
-  tab = open_chart()
+  tab = open_desk()
   tab.finger_down(chart, 520.0, 310.0)
   tab.finger_down(chart, 790.0, 480.0, finger: 2)
   tab.finger_move(chart, 900.0, 480.0, finger: 2)
@@ -72,7 +65,7 @@ test "a second finger doesn't disturb the first one's drag" {
 }
 
 test "a click on the water drops the selected raft's anchor, clear of the others" {
-  tab = open_chart()
+  tab = open_desk()
   tab.click(css("li button", text: "Sprat School"))
   tab.point_at(chart, 370.0, 310.0)
   tab.pointer_down()
@@ -178,7 +171,7 @@ test "on a phone, dragging a raft's name moves its anchor" {
 }
 
 test "at noon, each resident's counter is on the raft where they work" {
-  tab = open_chart()
+  tab = open_desk()
   tab.type("Time", "96")
   for (initial, workplace) in [("A", "Tally House"), ("D", "Sprat School"), ("F", "Rope Works")] {
     counter = tab.bounding_box(css(".person", text: initial))

@@ -1,4 +1,5 @@
 import test_tabs { css, open_tab, role }
+import ./readings { anchor_of }
 
 with test_tabs
 
@@ -30,9 +31,9 @@ test "a whole drag is one step, and Undo in the middle of one gives up just that
   tab.point_at(css("#chart"), 300.0, 310.0)
   tab.press("ctrl+z")
   tab.pointer_up()
-  expect tab.attribute("Anchor of Kipper Row", "transform") == "translate(400 310)"
+  expect anchor_of(tab, "Kipper Row") == "translate(400 310)"
   tab.click("Undo")
-  expect tab.attribute("Anchor of Kipper Row", "transform") == "translate(520 310)"
+  expect anchor_of(tab, "Kipper Row") == "translate(520 310)"
 }
 
 test "Undo never reaches into another harbor, or over another tab's work" {

@@ -1,5 +1,5 @@
 import test_tabs { BrowserTab, css, open_tab }
-import ./watching { watched }
+import ./readings { watched }
 
 with test_tabs
 

@@ -1,7 +1,8 @@
 // The second half of a double click or tap works nothing that the first half brought under it.
 import test_tabs { BrowserTab, css, role, wait }
-import ./hands { Hand, Pixel, middle_of, open_for, open_phone, Standing, standing }
-import ./watching { adas_miss, watched }
+import ./hands { Hand, Pixel, middle_of }
+import ./readings { Standing, standing, watched }
+import ./setups { adas_miss, open_for, open_phone }
 
 with test_tabs
 

@@ -1,6 +1,8 @@
 // How a drag ends, whatever is being dragged.
 import test_tabs { BrowserTab, css, open_tab, role }
-import ./hands { Hand, Pixel, make_my_plan, on_chart, open_for, standing }
+import ./hands { Hand, Pixel, on_chart }
+import ./readings { standing }
+import ./setups { make_my_plan, open_for }
 
 with test_tabs
 

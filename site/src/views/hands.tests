@@ -1,5 +1,5 @@
 // A mouse and a finger that go by the window's pixels, and so land on whatever is there.
-import test_tabs { BrowserTab, css, open_blank_tab, wait }
+import test_tabs { BoundingBox, BrowserTab, css }
 
 pub type Hand = mouse | finger
 pub data Pixel { x: F64, y: F64 }
@@ -8,22 +8,14 @@ pub fn Pixel.plus(self, x: F64, y: F64) -> Pixel { Pixel { x: @x + x, y: @y + y 
 
 pub const chart = css("#chart")
 
-// This plan has 12 of 12 good days.
-pub const friends_link = "/?plan=herring-sound_520.310.255_750.290.100_580.130.50_760.470.20"
-
-pub fn open_for(hand: Hand, width: Int, height: Int) -> BrowserTab {
-  tab = open_blank_tab()
-  if hand == :finger { tab.add_touch_screen() }
-  tab.resize(width, height)
-  tab.visit("/")
-  tab
+fn middle(box: BoundingBox) -> Pixel {
+  Pixel { x: box.x + box.width / 2.0, y: box.y + box.height / 2.0 }
 }
 
-pub fn open_phone() -> BrowserTab { open_for(:finger, 390, 800) }
+pub fn middle_of(tab: BrowserTab, target: Str) -> Pixel { middle(tab.bounding_box(target)) }
 
-pub fn middle_of(tab: BrowserTab, target: Str) -> Pixel {
-  box = tab.bounding_box(target)
-  Pixel { x: box.x + box.width / 2.0, y: box.y + box.height / 2.0 }
+pub fn deck_of(tab: BrowserTab, raft: Int) -> Pixel {
+  middle(tab.bounding_boxes(css(".deck"))[raft])
 }
 
 // The chart is 1,160 m wide, with 30 m of shore on each side.
@@ -33,9 +25,10 @@ pub fn on_chart(tab: BrowserTab, east: F64, south: F64) -> Pixel {
   Pixel { x: box.x + (east + 30.0) * scale, y: box.y + (south + 30.0) * scale }
 }
 
-pub fn deck_of(tab: BrowserTab, raft: Int) -> Pixel {
-  box = tab.bounding_boxes(css(".deck"))[raft]
-  Pixel { x: box.x + box.width / 2.0, y: box.y + box.height / 2.0 }
+// A chain's slider runs from 20 m to 300 m, and its thumb is 16 pixels wide.
+pub fn on_slider(tab: BrowserTab, slider: Str, meters: F64) -> Pixel {
+  box = tab.bounding_box(slider)
+  Pixel { ..middle(box), x: box.x + 8.0 + (box.width - 16.0) * (meters - 20.0) / 280.0 }
 }
 
 pub fn scrolled(tab: BrowserTab) -> F64 { -tab.bounding_box(css("html")).y }
@@ -74,38 +67,12 @@ pub fn Hand.tap(self, tab: BrowserTab, at: Pixel) {
   @lift(tab)
 }
 
-pub fn Hand.drag(self, tab: BrowserTab, from: Pixel, to: Pixel) {
+pub fn Hand.begin_drag(self, tab: BrowserTab, from: Pixel, to: Pixel) {
   @press(tab, from)
   @slide(tab, to)
+}
+
+pub fn Hand.drag(self, tab: BrowserTab, from: Pixel, to: Pixel) {
+  @begin_drag(tab, from, to)
   @lift(tab)
-}
-
-pub fn anchor_of(tab: BrowserTab, name: Str) -> Text? {
-  tab.attribute("Anchor of {name}", "transform")
-}
-
-// Drops Kipper Row's anchor at 200, 300, so that there's a plan of one's own to lose.
-pub fn make_my_plan(tab: BrowserTab) {
-  Hand.mouse.tap(tab, on_chart(tab, 200.0, 300.0))
-  expect anchor_of(tab, "Kipper Row") == "translate(200 300)"
-  wait(1s)
-}
-
-// All that a press which isn't meant as a change has to leave alone.
-pub data Standing {
-  chains: List<Text>,
-  anchors: List<Text?>,
-  saved: Text?,
-  can_undo: Bool,
-  can_redo: Bool,
-}
-
-pub fn standing(tab: BrowserTab) -> Standing {
-  Standing {
-    chains: tab.texts(css(".length")),
-    anchors: tab.texts(css("aside li button")).map(name => anchor_of(tab, name)),
-    saved: tab.stored(:local, "moorings"),
-    can_undo: tab.is_enabled("Undo"),
-    can_redo: tab.is_enabled("Redo"),
-  }
 }

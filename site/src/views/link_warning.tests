@@ -1,11 +1,10 @@
 // The warning that a link's plan is on show in place of the player's own.
 import test_tabs { BoundingBox, BrowserTab, css, open_tab, wait }
-import ./hands { Hand, anchor_of, friends_link, make_my_plan, on_chart, open_for }
+import ./hands { Hand, on_chart }
+import ./readings { anchor_of, link_warning }
+import ./setups { friends_link, make_my_plan, open_for }
 
 with test_tabs
-
-pub const warning =
-  "This plan came from a link. Changing it replaces yours, and Undo brings yours back."
 
 test "the warning stays for as long as the link's plan does, and Undo brings both back" {
   (hand, width, height) = each((Hand.mouse, 1366, 768), (Hand.finger, 390, 800))
@@ -14,20 +13,20 @@ test "the warning stays for as long as the link's plan does, and Undo brings bot
   tab.visit(friends_link)
   tab.set_frame_rate(1)
   wait(1m)
-  expect tab.is_visible(warning)
+  expect tab.is_visible(link_warning)
   hand.tap(tab, on_chart(tab, 400.0, 400.0))
-  expect anchor_of(tab, "Kipper Row") == "translate(400 400)" and not tab.is_visible(warning)
+  expect anchor_of(tab, "Kipper Row") == "translate(400 400)" and not tab.is_visible(link_warning)
   tab.click("Undo")
-  expect anchor_of(tab, "Kipper Row") == "translate(520 310)" and tab.is_visible(warning)
+  expect anchor_of(tab, "Kipper Row") == "translate(520 310)" and tab.is_visible(link_warning)
   tab.click("Undo")
-  expect anchor_of(tab, "Kipper Row") == "translate(200 300)" and not tab.is_visible(warning)
+  expect anchor_of(tab, "Kipper Row") == "translate(200 300)" and not tab.is_visible(link_warning)
 }
 
 test "a link to the very plan that one already has gives no warning" {
   tab = open_tab("/")
   tab.type("Chain of Kipper Row", "255")
   tab.visit(friends_link)
-  expect not tab.is_visible(warning)
+  expect not tab.is_visible(link_warning)
 }
 
 fn controls(tab: BrowserTab) -> List<BoundingBox> {
@@ -43,7 +42,7 @@ test "the warning is in sight as the page opens, and covers nothing" {
   )
   tab = open_for(hand, width, height)
   tab.visit(friends_link)
-  box = tab.bounding_box(css(".link-warning", text: warning))
+  box = tab.bounding_box(css(".link-warning", text: link_warning))
   expect box.x >= 0.0 and box.x + box.width <= F64(width)
   expect box.y >= 0.0 and box.y + box.height <= F64(height)
   expect not controls(tab).any(control => control.overlaps(box))
@@ -59,14 +58,14 @@ test "the warning stays through a drag, and no control moves as it goes or comes
   (before, anchor) = (controls(tab), on_chart(tab, 520.0, 310.0))
   hand.press(tab, anchor)
   hand.slide(tab, anchor.plus(-30.0, 0.0))
-  expect tab.is_visible(warning) and controls(tab) == before
+  expect tab.is_visible(link_warning) and controls(tab) == before
   hand.lift(tab)
-  expect not tab.is_visible(warning) and controls(tab) == before
+  expect not tab.is_visible(link_warning) and controls(tab) == before
   tab.click("Undo")
-  expect tab.is_visible(warning) and controls(tab) == before
+  expect tab.is_visible(link_warning) and controls(tab) == before
 
   // Another tab can make the link's plan one's own at any moment.
   hand.press(tab, anchor)
   open_tab("/").type("Chain of Kipper Row", "255")
-  expect not tab.is_visible(warning) and controls(tab) == before
+  expect not tab.is_visible(link_warning) and controls(tab) == before
 }

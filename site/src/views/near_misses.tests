@@ -1,12 +1,7 @@
-import test_tabs { BrowserTab, css, open_tab, role }
+import test_tabs { css, open_tab, role }
+import ./setups { open_harbor }
 
 with test_tabs
-
-fn open_harbor(name: Str) -> BrowserTab {
-  tab = open_tab("/")
-  tab.click(role(:tab, name))
-  tab
-}
 
 test "Eelgrass Bay starts with three near misses a day, each naming all who had it" {
   tab = open_harbor("Eelgrass Bay")

@@ -1,5 +1,5 @@
 import test_tabs { BrowserTab, css, open_tab, role, wait }
-import ./watching { adas_miss, watch_rafi }
+import ./setups { adas_miss, watch_rafi }
 
 with test_tabs
 

@@ -1,12 +1,12 @@
 import test_tabs { BrowserTab, css, open_tab, role }
 import ../rules/harbors { harbors }
+import ./readings { spot_of }
+import ./setups { open_harbor }
 
 with test_tabs
 
 test "following the pilot's marks solves a harbor" {
-  tab = open_tab("/")
-  tab.resize(1440, 900)
-  tab.click(role(:tab, "The Gut"))
+  tab = open_harbor("The Gut")
   for (name, x, y, chain) in [("Minnow School", 590, 510, 250), ("Old Tub", 570, 190, 260)] {
     tab.click("Ask the pilot")
     expect tab.texts(css(".mark")) == ["{name}, {chain} m"]
@@ -30,29 +30,14 @@ fn mark_of(name: Str) -> Text {
   panic("no raft has that name")
 }
 
-// Where the mark or the anchor is on the chart.
-fn spot_of(tab: BrowserTab, target: Str) -> (F64, F64) {
-  placing = tab.attribute(target, "transform") else panic("it has a place")
-  numbers = placing.replace("translate(", "").replace(")", "")
-  [x, y] = numbers.words().list().filter_map(it => it.to_float()) else panic("it has two numbers")
-  (x, y)
-}
-
 // Drags the raft's anchor to its mark, and returns whether it landed there.
 fn drop_on_mark(tab: BrowserTab, name: Str) -> Bool {
   (from, to) = (spot_of(tab, "Anchor of {name}"), spot_of(tab, mark_of(name)))
-  tab.point_at(css("#chart"), from.0, from.1)
+  tab.point_at(css("#chart"), from.x, from.y)
   tab.pointer_down()
-  tab.point_at(css("#chart"), to.0, to.1)
+  tab.point_at(css("#chart"), to.x, to.y)
   tab.pointer_up()
   spot_of(tab, "Anchor of {name}") == to
-}
-
-fn open_harbor(name: Str) -> BrowserTab {
-  tab = open_tab("/")
-  tab.resize(1440, 900)
-  tab.click(role(:tab, name))
-  tab
 }
 
 test "the pilot's first advice in Eelgrass Bay can be followed" {

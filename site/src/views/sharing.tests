@@ -1,6 +1,8 @@
 import test_tabs { css, open_tab, role }
 import ../rules/harbors { harbors }
 import ../rules/lawful_plan { LawfulPlan }
+import ./readings { link_warning }
+import ./setups { link_with_chain }
 
 with test_tabs
 
@@ -21,9 +23,7 @@ test "a link opens its plan, and Undo brings back the player's own" {
   tab.type("Chain of Old Tub", "200")
   other = open_tab(shared)
   expect other.value("Chain of Old Tub") == "85"
-  expect other.is_visible(
-    "This plan came from a link. Changing it replaces yours, and Undo brings yours back."
-  )
+  expect other.is_visible(link_warning)
   other.click("Undo")
   expect other.value("Chain of Old Tub") == "200"
 }
@@ -56,7 +56,7 @@ test "a link that's cut short or breaks a bylaw is turned away" {
 test "looking at a friend's plan costs neither one's own plan nor one's best" {
   tab = open_tab("/")
   tab.type("Chain of Kipper Row", "280")
-  tab.visit("/?plan=herring-sound_520.310.260_750.290.100_580.130.50_760.470.20")
+  tab.visit(link_with_chain(260))
   expect tab.value("Chain of Kipper Row") == "260"
   tab.reload()
   expect tab.value("Chain of Kipper Row") == "280"

@@ -1,9 +1,8 @@
 // A press on the chart that slips a little isn't yet a drag.
 import test_tabs { BrowserTab, css, wait }
-import ./hands {
-  Hand, anchor_of, deck_of, friends_link, make_my_plan, middle_of, on_chart, open_for, open_phone,
-  Pixel, standing,
-}
+import ./hands { Hand, Pixel, deck_of, middle_of, on_chart }
+import ./readings { anchor_of, standing }
+import ./setups { friends_link, make_my_plan, open_for, open_phone }
 
 with test_tabs
 
@@ -81,7 +80,7 @@ test "on any handle, a press is a drag from 8 pixels away, or 3 for a mouse, and
   hand.drag(tab, start, start.plus(0.0, -least))
   expect standing(tab).saved != before.saved
   tab.click("Undo")
-  expect standing(tab).anchors == before.anchors and standing(tab).chains == before.chains
+  expect standing(tab).plan == before.plan
   expect tab.is_disabled("Undo")
 }
 

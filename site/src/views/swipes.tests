@@ -1,9 +1,8 @@
 // Which touches on the chart scroll the page, and which drag.
 import test_tabs { BrowserTab, css, role }
-import ./hands {
-  Hand, Pixel, anchor_of, chart, deck_of, middle_of, on_chart, open_for, scrolled, standing,
-}
-import ./watching { adas_miss, watched }
+import ./hands { Hand, Pixel, chart, deck_of, middle_of, on_chart, scrolled }
+import ./readings { anchor_of, standing, watched }
+import ./setups { adas_miss, open_for }
 
 with test_tabs
 
@@ -64,7 +63,7 @@ test "at any size, a swipe on the chart drags what can be moved, and otherwise o
     expect not swipe_scrolls(tab, spot, height)
     expect standing(tab).saved != before.saved
     tab.click("Undo")
-    expect standing(tab).anchors == before.anchors and standing(tab).chains == before.chains
+    expect standing(tab).plan == before.plan
   }
 }
 

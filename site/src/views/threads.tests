@@ -2,7 +2,7 @@
 // Works from 57 and from 206. The Rope Works meets Tally House from 63. Tuesday is 298 ticks later.
 // Tick t is drawn at x = 122 + 2t, and resident n on raft r at y = 31 + 39r + 5n.
 import test_tabs { css, open_tab, role }
-import ./watching { adas_miss }
+import ./setups { adas_miss }
 
 with test_tabs
 

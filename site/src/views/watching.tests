@@ -1,18 +1,8 @@
 import test_tabs { BrowserTab, css, open_tab, role, wait }
+import ./readings { watched }
+import ./setups { adas_miss, rafis_miss, watch_rafi }
 
 with test_tabs
-
-pub const rafis_miss = "Rafi and Suki: Cockle Close to Elver School, 8 m apart at 06:30."
-pub const adas_miss = "Ada and Bram: Tally House to Rope Works, 16 m apart at 21:10."
-
-pub fn watch_rafi() -> BrowserTab {
-  tab = open_tab("/")
-  tab.click(role(:tab, "Eelgrass Bay"))
-  tab.click(rafis_miss)
-  tab
-}
-
-pub fn watched(tab: BrowserTab) -> List<Text> { tab.texts(css("#watch")) }
 
 const slider = "Chain of Cockle Close"
 

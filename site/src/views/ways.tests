@@ -1,7 +1,7 @@
 // Which way a resident takes, as the page tells it.
 import test_tabs { BrowserTab, css, open_tab }
 import ../rules/clock { time_text }
-import ./scene { Spot }
+import ./readings { spot_of }
 
 with test_tabs
 
@@ -46,22 +46,16 @@ test "Kit doesn't wait with Gus, since going by Old Tub is the sooner way to sch
   ]
 }
 
-fn spot_of(tab: BrowserTab, target: Str) -> Spot? {
-  placing = try tab.attribute(target, "transform")
-  (x, y) = placing.replace("translate(", "").replace(")", "").cut(' ')
-  Spot { x: try x.to_float(), y: try (try y).to_float() }
-}
-
 const decks: List<(Text, F64)> = [
   ("Limpet Terrace", 58.0), ("Cannery", 56.0), ("Minnow School", 48.0), ("Old Tub", 40.0),
 ]
 
 // The decks that Gus's counter is over.
 fn under_gus(tab: BrowserTab) -> List<Text> {
-  counter = spot_of(tab, css(".person", text: "G")) else panic("Gus has a counter")
+  counter = spot_of(tab, css(".person", text: "G"))
   var names = List<Text>()
   for (name, radius) in decks {
-    middle = spot_of(tab, css(".raft", text: name)) else panic("a raft has a place")
+    middle = spot_of(tab, css(".raft", text: name))
     if middle.distance_to(counter) <= radius { names.push(name) }
   }
 
