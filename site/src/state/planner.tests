@@ -1,6 +1,7 @@
 import test_tabs { css, open_tab, role }
+import ../views/hands { Hand, on_chart }
 import ../views/readings { anchor_of }
-import ../views/setups { saved_plan }
+import ../views/setups { open_desk, saved_plan }
 
 with test_tabs
 
@@ -105,15 +106,12 @@ test "two tabs in one harbor share the better of their records, through a reload
 }
 
 test "a plan that solves the harbor only partway through a drag sets no record" {
-  tab = open_tab("/")
-  tab.resize(1440, 900)
-  tab.point_at(css("#chart"), 320.0, 310.0)
-  tab.pointer_down()
-  tab.point_at(css("#chart"), 260.0, 310.0)
+  tab = open_desk()
+  Hand.mouse.begin_drag(tab, on_chart(tab, 320.0, 310.0), on_chart(tab, 260.0, 310.0))
   expect tab.texts(css(".days")) == ["12 of 12 good days"]
   is_given_up = each(true, false)
   if is_given_up { tab.press("escape") }
-  tab.pointer_up()
+  Hand.mouse.lift(tab)
   expect tab.count(css(".par")) == if is_given_up { 0 } else { 1 }
 }
 

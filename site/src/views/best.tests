@@ -2,8 +2,9 @@ import json
 import test_tabs { BrowserTab, css, open_tab }
 import ../rules/harbors { harbors }
 import ../rules/plan { starting_plan }
+import ./hands { Hand, on_chart }
 import ./readings { anchor_of }
-import ./setups { friends_link, saved_plan }
+import ./setups { friends_link, open_desk, saved_plan }
 
 with test_tabs
 
@@ -51,15 +52,13 @@ test "going back from a better plan in a link, and undoing that, sets no best" {
 }
 
 test "going back gives up a drag, and the keys still undo it once the button is disabled" {
-  tab = open_tab("/")
-  tab.resize(1440, 900)
+  tab = open_desk()
   for chain in ["255", "240"] { tab.type(slider, chain) }
 
-  tab.finger_down(css("#chart"), 520.0, 310.0)
-  tab.finger_move(css("#chart"), 400.0, 310.0)
+  Hand.finger.begin_drag(tab, on_chart(tab, 520.0, 310.0), on_chart(tab, 400.0, 310.0))
   tab.press_in(back, "enter")
-  tab.finger_move(css("#chart"), 300.0, 310.0)
-  tab.finger_up()
+  Hand.finger.slide(tab, on_chart(tab, 300.0, 310.0))
+  Hand.finger.lift(tab)
   expect tab.is_disabled(back)
   tab.press("ctrl+z")
   expect tab.value(slider) == "240"

@@ -3,24 +3,18 @@ import ../rules/harbors { harbors }
 import ../rules/lawful_plan { LawfulPlan }
 import ../rules/link
 import ../rules/sample_plans { Spread, sample_plan }
-import ./hands { chart }
+import ./hands { Hand, Pixel, chart, on_chart }
 import ./readings { anchor_of }
 import ./setups { open_desk }
 
 with test_tabs
 
-fn begin_drag(tab: BrowserTab, from: (F64, F64), to: (F64, F64)) {
-  tab.point_at(chart, from.0, from.1)
-  tab.pointer_down()
-  tab.point_at(chart, to.0, to.1)
-}
-
 test "an anchor stays where it's let go" {
   tab = open_desk()
-  begin_drag(tab, (525.0, 310.0), (305.0, 400.0))
+  Hand.mouse.begin_drag(tab, on_chart(tab, 525.0, 310.0), on_chart(tab, 305.0, 400.0))
   expect tab.count(css(".clearance")) == 3
-  tab.pointer_up()
-  tab.point_at(chart, 200.0, 200.0)
+  Hand.mouse.lift(tab)
+  Hand.mouse.slide(tab, on_chart(tab, 200.0, 200.0))
   expect anchor_of(tab, "Kipper Row") == "translate(300 400)"
   expect tab.count(css(".clearance")) == 0
   expect tab.texts(css(".days")) == ["0 of 12 good days"]
@@ -28,27 +22,27 @@ test "an anchor stays where it's let go" {
 
 test "dragging a raft moves its anchor just as far" {
   tab = open_desk()
-  begin_drag(tab, (790.0, 480.0), (890.0, 500.0))
-  tab.pointer_up()
+  Hand.mouse.drag(tab, on_chart(tab, 790.0, 480.0), on_chart(tab, 890.0, 500.0))
   expect anchor_of(tab, "Rope Works") == "translate(860 490)"
 }
 
 test "dragging the circle lets out chain, up to the longest" {
   tab = open_desk()
-  begin_drag(tab, (320.0, 310.0), (270.0, 310.0))
+  Hand.mouse.begin_drag(tab, on_chart(tab, 320.0, 310.0), on_chart(tab, 270.0, 310.0))
   expect tab.value("Chain of Kipper Row") == "250"
-  tab.point_at(chart, 20.0, 310.0)
-  tab.pointer_up()
+  Hand.mouse.slide(tab, on_chart(tab, 20.0, 310.0))
+  Hand.mouse.lift(tab)
   expect tab.value("Chain of Kipper Row") == "300"
   expect anchor_of(tab, "Kipper Row") == "translate(520 310)"
 }
 
 test "Escape gives up a drag" {
   tab = open_desk()
-  begin_drag(tab, (520.0, 310.0), (300.0, 400.0))
+  Hand.mouse.begin_drag(tab, on_chart(tab, 520.0, 310.0), on_chart(tab, 300.0, 400.0))
+  expect anchor_of(tab, "Kipper Row") == "translate(300 400)"
   tab.press("escape")
-  tab.point_at(chart, 200.0, 400.0)
-  tab.pointer_up()
+  Hand.mouse.slide(tab, on_chart(tab, 200.0, 400.0))
+  Hand.mouse.lift(tab)
   expect anchor_of(tab, "Kipper Row") == "translate(520 310)"
 }
 
@@ -67,9 +61,7 @@ test "a second finger doesn't disturb the first one's drag" {
 test "a click on the water drops the selected raft's anchor, clear of the others" {
   tab = open_desk()
   tab.click(css("li button", text: "Sprat School"))
-  tab.point_at(chart, 370.0, 310.0)
-  tab.pointer_down()
-  tab.pointer_up()
+  Hand.mouse.tap(tab, on_chart(tab, 370.0, 310.0))
   expect anchor_of(tab, "Sprat School") == "translate(340 310)"
 }
 
@@ -161,12 +153,10 @@ test "on a phone, every raft's name is large, whole, uncovered and near its raft
 test "on a phone, dragging a raft's name moves its anchor" {
   tab = open_tab("/")
   tab.resize(390, 800)
-  (whole, name) =
-    (tab.bounding_box(chart), tab.bounding_box(css("#chart .name", text: "Rope Works")))
-  scale = 1160.0 / whole.width
-  (x, y) = ((name.x + 5.0 - whole.x) * scale - 30.0, (name.y + 8.0 - whole.y) * scale - 30.0)
-  begin_drag(tab, (x, y), (x + 100.0, y))
-  tab.pointer_up()
+  name = tab.bounding_box(css("#chart .name", text: "Rope Works"))
+  corner = Pixel { x: name.x + 5.0, y: name.y + 8.0 }
+  hundred_meters = on_chart(tab, 100.0, 0.0).x - on_chart(tab, 0.0, 0.0).x
+  Hand.mouse.drag(tab, corner, corner.plus(hundred_meters, 0.0))
   expect anchor_of(tab, "Rope Works") == "translate(860 470)"
 }
 

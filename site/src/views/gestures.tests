@@ -1,88 +1,72 @@
 // How a drag ends, whatever is being dragged.
 import test_tabs { BrowserTab, css, open_tab, role }
-import ./hands { Hand, Pixel, on_chart }
-import ./readings { standing }
-import ./setups { make_my_plan, open_for }
+import ./hands { Hand, Pixel, on_chart, on_slider }
+import ./readings { anchor_of, standing }
+import ./setups { link_with_chain, make_my_plan, open_desk, open_for }
 
 with test_tabs
 
 const slider = "Chain of Kipper Row"
 
-// The slider runs from 20 m to 300 m, and its thumb is 16 pixels wide.
-fn point_on_slider(tab: BrowserTab, meters: F64) {
-  box = tab.bounding_box(slider)
-  tab.point_at(slider, 8.0 + (box.width - 16.0) * (meters - 20.0) / 280.0, box.height / 2.0)
+type Handle = thumb | circle | anchor
+type Ending = let_go | brought_back | escape | undo
+
+// The place that's this many meters along the drag from where Kipper Row's handle starts.
+fn along(tab: BrowserTab, handle: Handle, meters: F64) -> Pixel {
+  match handle {
+    :thumb => on_slider(tab, slider, 200.0 + meters)
+    :circle => on_chart(tab, 320.0 - meters, 310.0)
+    :anchor => on_chart(tab, 520.0 - meters, 310.0)
+  }
 }
 
 fn drag_slider(tab: BrowserTab) {
-  tab.resize(1440, 900)
-  point_on_slider(tab, 200.0)
-  tab.pointer_down()
-  point_on_slider(tab, 250.0)
+  Hand.mouse.begin_drag(tab, along(tab, :thumb, 0.0), along(tab, :thumb, 50.0))
   expect tab.value(slider) == "250"
 }
 
 test "a slider that's dragged back to where it was doesn't hide another tab's later work" {
-  tab = open_tab("/")
+  tab = open_desk()
   drag_slider(tab)
-  point_on_slider(tab, 200.0)
-  tab.pointer_up()
+  Hand.mouse.slide(tab, along(tab, :thumb, 0.0))
+  Hand.mouse.lift(tab)
   open_tab("/").type("Chain of Rope Works", "90")
   expect tab.value("Chain of Rope Works") == "90"
 }
 
 test "Undo in the middle of a slider's drag leaves the change before it alone" {
-  tab = open_tab("/")
+  tab = open_desk()
   tab.type("Chain of Rope Works", "90")
   drag_slider(tab)
   tab.press("ctrl+z")
-  tab.pointer_up()
+  Hand.mouse.lift(tab)
   expect tab.texts(css(".length")) == ["200 m", "100 m", "50 m", "90 m"]
-}
-
-type Handle = thumb | circle | anchor
-type Ending = let_go | brought_back | escape | undo
-
-// Points this many meters along the drag from where Kipper Row's handle starts.
-fn point_along(tab: BrowserTab, handle: Handle, meters: F64) {
-  match handle {
-    :thumb => point_on_slider(tab, 200.0 + meters)
-    :circle => tab.point_at(css("#chart"), 320.0 - meters, 310.0)
-    :anchor => tab.point_at(css("#chart"), 520.0 - meters, 310.0)
-  }
-}
-
-fn plan_on_show(tab: BrowserTab) -> (Text?, List<Text>) {
-  (tab.attribute("Anchor of Kipper Row", "transform"), tab.texts(css(".length")))
 }
 
 test "any drag makes one step or none, and leaves the saved plan on show" {
   set_time_limit(120s)
   (handle, ending) = (Handle.all[each(0..Handle.all.size)], Ending.all[each(0..Ending.all.size)])
-  tab = open_tab("/")
-  tab.resize(1440, 900)
+  tab = open_desk()
   tab.type("Chain of Rope Works", "30")
   tab.click(css("li button", text: "Kipper Row"))
-  before = plan_on_show(tab)
-  point_along(tab, handle, 0.0)
-  tab.pointer_down()
-  point_along(tab, handle, 50.0)
-  dragged = plan_on_show(tab)
+  before = standing(tab).plan
+  Hand.mouse.begin_drag(tab, along(tab, handle, 0.0), along(tab, handle, 50.0))
+  dragged = standing(tab).plan
   expect dragged != before
   match ending {
     :let_go => {}
-    :brought_back => point_along(tab, handle, 0.0)
+    :brought_back => Hand.mouse.slide(tab, along(tab, handle, 0.0))
     :escape => tab.press("escape")
     :undo => tab.press("ctrl+z")
   }
 
-  tab.pointer_up()
+  Hand.mouse.lift(tab)
   if ending == :let_go {
-    expect plan_on_show(tab) == dragged
+    expect standing(tab).plan == dragged
     tab.click("Undo")
   }
 
-  expect plan_on_show(tab) == before and tab.is_enabled("Undo")
+  expect standing(tab).plan == before and tab.is_enabled("Undo")
 
   // This is heard as another tab's save.
   tab.store(:local, "moorings", `{}`)
@@ -90,52 +74,31 @@ test "any drag makes one step or none, and leaves the saved plan on show" {
 }
 
 test "a slider whose touch is interrupted leaves the saved plan on show" {
-  tab = open_tab("/")
-  tab.resize(1440, 900)
-  box = tab.bounding_box(slider)
-  tab.finger_down(slider, box.width * 0.63, box.height / 2.0)
-  tab.finger_move(slider, box.width * 0.2, box.height / 2.0)
+  tab = open_desk()
+  Hand.finger.begin_drag(tab, on_slider(tab, slider, 200.0), on_slider(tab, slider, 70.0))
   expect tab.value(slider) != "200"
   tab.cancel_touch()
-  expect plan_on_show(tab) == plan_on_show(open_tab("/"))
+  expect standing(tab).plan == standing(open_tab("/")).plan
 }
 
 test "a slider's drag that's given up stays given up, and the next one works" {
   tab = open_tab("/")
   make_my_plan(tab)
-  tab.visit("/?plan=herring-sound_520.310.270_750.290.100_580.130.50_760.470.20")
+  tab.visit(link_with_chain(270))
   mine = tab.stored(:local, "moorings")
-  point_on_slider(tab, 270.0)
-  tab.pointer_down()
-  point_on_slider(tab, 130.0)
+  Hand.mouse.begin_drag(tab, on_slider(tab, slider, 270.0), on_slider(tab, slider, 130.0))
   expect tab.value(slider) == "130"
   tab.press(each("escape", "ctrl+z"))
-  box = tab.bounding_box(slider)
-  tab.point_at(slider, 8.0 + (box.width - 16.0) * 110.0 / 280.0 - 20.0, box.height / 2.0 + 1.0)
-  tab.pointer_up()
+  Hand.mouse.slide(tab, on_slider(tab, slider, 130.0).plus(-20.0, 1.0))
+  Hand.mouse.lift(tab)
   expect tab.value(slider) == "270" and tab.texts(css(".length"))[0] == "270 m"
   expect tab.texts(css(".days")) == ["12 of 12 good days"]
   expect tab.stored(:local, "moorings") == mine
 
-  point_on_slider(tab, 270.0)
-  tab.pointer_down()
-  point_on_slider(tab, 255.0)
-  tab.pointer_up()
+  Hand.mouse.drag(tab, on_slider(tab, slider, 270.0), on_slider(tab, slider, 255.0))
   tab.reload()
-  expect plan_on_show(tab) == (some("translate(520 310)"), ["255 m", "100 m", "50 m", "20 m"])
-}
-
-// The same as point_along, as a place in the window.
-fn along(tab: BrowserTab, handle: Handle, meters: F64) -> Pixel {
-  box = tab.bounding_box(slider)
-  match handle {
-    :thumb => Pixel {
-      x: box.x + 8.0 + (box.width - 16.0) * (180.0 + meters) / 280.0,
-      y: box.y + box.height / 2.0,
-    }
-    :circle => on_chart(tab, 320.0 - meters, 310.0)
-    :anchor => on_chart(tab, 520.0 - meters, 310.0)
-  }
+  expect anchor_of(tab, "Kipper Row") == "translate(520 310)"
+  expect tab.texts(css(".length")) == ["255 m", "100 m", "50 m", "20 m"]
 }
 
 test "any drag, given up at any point, leaves no trace however it goes on" {
@@ -175,14 +138,14 @@ test "no control moves in a slider's drag, though the headline above it grows or
   (academy, controls) = ("Chain of Academy", css("#chart, input, aside li button"))
   var heights = List<F64>()
   for (from, to) in [(60.0, 240.0), (240.0, 60.0)] {
-    (before, box) = (tab.bounding_boxes(controls), tab.bounding_box(academy))
-    tab.finger_down(academy, box.width * (from - 20.0) / 280.0, box.height / 2.0)
+    before = tab.bounding_boxes(controls)
+    Hand.finger.press(tab, on_slider(tab, academy, from))
     for meters in [20.0, 150.0, 300.0, to] {
-      tab.finger_move(academy, box.width * (meters - 20.0) / 280.0, box.height / 2.0)
+      Hand.finger.slide(tab, on_slider(tab, academy, meters))
       expect tab.bounding_boxes(controls) == before
     }
 
-    tab.finger_up()
+    Hand.finger.lift(tab)
     heights.push(tab.bounding_box(css(".verdict")).height)
   }
 

@@ -1,4 +1,5 @@
 import test_tabs { BrowserTab, css, open_tab, role, wait }
+import ./hands { Hand, middle_of, on_chart }
 import ./setups { adas_miss, watch_rafi }
 
 with test_tabs
@@ -77,9 +78,8 @@ test "the outlines follow the near miss to other rafts, and lie where those are 
 
 test "a raft can be dragged through its outline" {
   tab = watch_rafi()
-  tab.hover(css(".raft", text: "Cockle Close"))
-  tab.pointer_down()
-  tab.point_at(css("#chart"), 700.0, 100.0)
+  raft = middle_of(tab, css(".raft", text: "Cockle Close"))
+  Hand.mouse.begin_drag(tab, raft, on_chart(tab, 700.0, 100.0))
   expect tab.texts(css(".outlines .label"))[0] != "8 m apart"
   tab.press("escape")
   expect tab.texts(css(".outlines .label"))[0] == "8 m apart"

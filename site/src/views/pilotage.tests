@@ -1,5 +1,6 @@
 import test_tabs { BrowserTab, css, open_tab, role }
 import ../rules/harbors { harbors }
+import ./hands { Hand, on_chart }
 import ./readings { spot_of }
 import ./setups { open_harbor }
 
@@ -11,9 +12,7 @@ test "following the pilot's marks solves a harbor" {
     tab.click("Ask the pilot")
     expect tab.texts(css(".mark")) == ["{name}, {chain} m"]
     expect tab.attribute(css(".mark"), "transform") == "translate({x} {y})"
-    tab.point_at(css("#chart"), F64(x), F64(y))
-    tab.pointer_down()
-    tab.pointer_up()
+    Hand.mouse.tap(tab, on_chart(tab, F64(x), F64(y)))
     tab.type("Chain of {name}", "{chain}")
   }
 
@@ -33,10 +32,7 @@ fn mark_of(name: Str) -> Text {
 // Drags the raft's anchor to its mark, and returns whether it landed there.
 fn drop_on_mark(tab: BrowserTab, name: Str) -> Bool {
   (from, to) = (spot_of(tab, "Anchor of {name}"), spot_of(tab, mark_of(name)))
-  tab.point_at(css("#chart"), from.x, from.y)
-  tab.pointer_down()
-  tab.point_at(css("#chart"), to.x, to.y)
-  tab.pointer_up()
+  Hand.mouse.drag(tab, on_chart(tab, from.x, from.y), on_chart(tab, to.x, to.y))
   spot_of(tab, "Anchor of {name}") == to
 }
 

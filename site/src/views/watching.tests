@@ -1,4 +1,5 @@
-import test_tabs { BrowserTab, css, open_tab, role, wait }
+import test_tabs { css, open_tab, role, wait }
+import ./hands { Hand, on_slider }
 import ./readings { watched }
 import ./setups { adas_miss, rafis_miss, watch_rafi }
 
@@ -6,24 +7,17 @@ with test_tabs
 
 const slider = "Chain of Cockle Close"
 
-// The slider runs from 20 m to 300 m, and its thumb is 16 pixels wide.
-fn point_on_slider(tab: BrowserTab, meters: F64) {
-  box = tab.bounding_box(slider)
-  tab.point_at(slider, 8.0 + (box.width - 16.0) * (meters - 20.0) / 280.0, box.height / 2.0)
-}
-
 test "a watched gap closes in mid-drag, without moving the slider, and Undo opens it again" {
   tab = watch_rafi()
   tab.resize(each(1440, 390), 900)
   expect tab.texts(css(".clock")) == ["Monday 06:30"] and tab.is_disabled("Undo")
   expect watched(tab) == ["Rafi, Monday, to Elver School: 8 m apart at 06:30"]
-  point_on_slider(tab, 140.0)
+  tab.hover(slider)
   height = tab.bounding_box(css(".watching")).height
-  tab.pointer_down()
-  point_on_slider(tab, 145.0)
+  Hand.mouse.begin_drag(tab, on_slider(tab, slider, 140.0), on_slider(tab, slider, 145.0))
   expect watched(tab) == ["Rafi, Monday, to Elver School: 3 m apart at 06:30"]
-  point_on_slider(tab, 150.0)
-  tab.pointer_up()
+  Hand.mouse.slide(tab, on_slider(tab, slider, 150.0))
+  Hand.mouse.lift(tab)
   expect watched(tab) == ["Rafi, Monday, to Elver School: on time"]
   expect tab.bounding_box(css(".watching")).height == height
   expect tab.texts(css(".days")) == ["4 of 14 good days"]
