@@ -1,7 +1,6 @@
 import test_tabs { css, open_tab, role }
-import ../views/hands { Hand, on_chart }
 import ../views/readings { anchor_of }
-import ../views/setups { open_desk, saved_plan }
+import ../views/setups { saved_plan }
 
 with test_tabs
 
@@ -14,15 +13,6 @@ test "each harbor keeps its own plan, through a reload" {
   expect tab.texts(css(".length")) == ["20 m", "20 m", "190 m", "85 m"]
   tab.click(role(:tab, "Herring Sound"))
   expect tab.texts(css(".length")) == ["120 m", "100 m", "50 m", "20 m"]
-}
-
-test "a harbor stays solved when its plan is spoiled afterward" {
-  tab = open_tab("/")
-  tab.type("Chain of Kipper Row", "120")
-  expect tab.count(css(".medal")) == 0
-  tab.type("Chain of Kipper Row", "260")
-  tab.type("Chain of Kipper Row", "120")
-  expect tab.texts(css("[role=tab]:has(.medal)")) == ["Herring Sound"]
 }
 
 test "leaving a large harbor in mid-run carries nothing over to a small one" {
@@ -92,34 +82,4 @@ test "two tabs can plan different harbors at once" {
   expect first.value("Chain of Kipper Row") == "120"
   first.click(role(:tab, "The Gut"))
   expect first.value("Chain of Old Tub") == "85"
-}
-
-test "two tabs in one harbor share the better of their records, through a reload" {
-  (first, second) = (open_tab("/"), open_tab("/"))
-  first.type("Chain of Kipper Row", "260")
-  second.type("Chain of Kipper Row", "280")
-  first.reload()
-  for tab in [first, second] {
-    expect tab.value("Chain of Kipper Row") == "280"
-    expect tab.texts(css(".par")) == ["Your best, 430 m of chain, beats the pilot's 440 m."]
-  }
-}
-
-test "a plan that solves the harbor only partway through a drag sets no record" {
-  tab = open_desk()
-  Hand.mouse.begin_drag(tab, on_chart(tab, 320.0, 310.0), on_chart(tab, 260.0, 310.0))
-  expect tab.texts(css(".days")) == ["12 of 12 good days"]
-  is_given_up = each(true, false)
-  if is_given_up { tab.press("escape") }
-  Hand.mouse.lift(tab)
-  expect tab.count(css(".par")) == if is_given_up { 0 } else { 1 }
-}
-
-test "a record that was saved earlier shows in its own harbor, and no other" {
-  tab = open_tab("/")
-  tab.store(:local, "moorings", `{"last_harbor":"the-gut","plans":{},"records":{"the-gut":550}}`)
-  tab.reload()
-  expect tab.texts(css(".par")) == ["Your best, 550 m of chain, matches the pilot's 550 m."]
-  tab.click(role(:tab, "Herring Sound"))
-  expect tab.count(css(".par")) == 0
 }

@@ -1,5 +1,5 @@
 import json
-import test_tabs { BrowserTab, css, open_tab }
+import test_tabs { BrowserTab, css, open_tab, role }
 import ../rules/harbors { harbors }
 import ../rules/plan { starting_plan }
 import ./hands { Hand, on_chart }
@@ -11,6 +11,37 @@ with test_tabs
 const slider = "Chain of Kipper Row"
 const back = "Back to my best"
 const ticked = css("[role=tab]:has(.medal)")
+
+test "the best plan is the one that solved the harbor with the least chain" {
+  tab = open_tab("/")
+  expect tab.count(css(".par")) == 0
+  tab.type("Chain of Kipper Row", "280")
+  expect tab.texts(css(".par")) == ["Your best, 450 m of chain, is more than the pilot's 440 m."]
+  tab.type("Chain of Kipper Row", "270")
+  expect tab.texts(css(".par")) == ["Your best, 440 m of chain, matches the pilot's 440 m."]
+  for chain in ["260", "290", "20"] { tab.type("Chain of Kipper Row", chain) }
+
+  expect tab.texts(css(".par")) == ["Your best, 430 m of chain, beats the pilot's 440 m."]
+}
+
+test "a harbor stays solved when its plan is spoiled afterward" {
+  tab = open_tab("/")
+  tab.type("Chain of Kipper Row", "120")
+  expect tab.count(css(".medal")) == 0
+  tab.type("Chain of Kipper Row", "260")
+  tab.type("Chain of Kipper Row", "120")
+  expect tab.texts(ticked) == ["Herring Sound"]
+}
+
+test "a plan that solves the harbor only partway through a drag sets no record" {
+  tab = open_desk()
+  Hand.mouse.begin_drag(tab, on_chart(tab, 320.0, 310.0), on_chart(tab, 260.0, 310.0))
+  expect tab.texts(css(".days")) == ["12 of 12 good days"]
+  is_given_up = each(true, false)
+  if is_given_up { tab.press("escape") }
+  Hand.mouse.lift(tab)
+  expect tab.count(css(".par")) == if is_given_up { 0 } else { 1 }
+}
 
 test "the best plan comes back after a reload, as one step that's saved" {
   tab = open_tab("/")
@@ -63,6 +94,15 @@ test "going back gives up a drag, and the keys still undo it once the button is 
   tab.press("ctrl+z")
   expect tab.value(slider) == "240"
   expect anchor_of(tab, "Kipper Row") == "translate(520 310)"
+}
+
+test "a record that was saved earlier shows in its own harbor, and no other" {
+  tab = open_tab("/")
+  tab.store(:local, "moorings", `{"last_harbor":"the-gut","plans":{},"records":{"the-gut":550}}`)
+  tab.reload()
+  expect tab.texts(css(".par")) == ["Your best, 550 m of chain, matches the pilot's 550 m."]
+  tab.click(role(:tab, "Herring Sound"))
+  expect tab.count(css(".par")) == 0
 }
 
 fn open_with_saved(fields: Str) -> BrowserTab {
@@ -129,4 +169,15 @@ test "a tab that hasn't yet heard of another's best doesn't save over it" {
   tab.reload()
   tab.click(back)
   expect tab.value(slider) == "255"
+}
+
+test "two tabs in one harbor share the better of their records, through a reload" {
+  (first, second) = (open_tab("/"), open_tab("/"))
+  first.type("Chain of Kipper Row", "260")
+  second.type("Chain of Kipper Row", "280")
+  first.reload()
+  for tab in [first, second] {
+    expect tab.value("Chain of Kipper Row") == "280"
+    expect tab.texts(css(".par")) == ["Your best, 430 m of chain, beats the pilot's 440 m."]
+  }
 }

@@ -36,16 +36,6 @@ test "dragging the circle lets out chain, up to the longest" {
   expect anchor_of(tab, "Kipper Row") == "translate(520 310)"
 }
 
-test "Escape gives up a drag" {
-  tab = open_desk()
-  Hand.mouse.begin_drag(tab, on_chart(tab, 520.0, 310.0), on_chart(tab, 300.0, 400.0))
-  expect anchor_of(tab, "Kipper Row") == "translate(300 400)"
-  tab.press("escape")
-  Hand.mouse.slide(tab, on_chart(tab, 200.0, 400.0))
-  Hand.mouse.lift(tab)
-  expect anchor_of(tab, "Kipper Row") == "translate(520 310)"
-}
-
 test "a second finger doesn't disturb the first one's drag" {
   tab = open_desk()
   tab.finger_down(chart, 520.0, 310.0)

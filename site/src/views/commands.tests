@@ -1,6 +1,4 @@
 import test_tabs { css, open_tab, role }
-import ./hands { Hand, on_chart }
-import ./readings { anchor_of }
 
 with test_tabs
 
@@ -19,20 +17,6 @@ test "changes can be undone and redone, and so can starting over" {
   tab.click("Redo")
   tab.reload()
   expect tab.value(slider) == "120"
-}
-
-test "a whole drag is one step, and Undo in the middle of one gives up just that" {
-  tab = open_tab("/")
-  Hand.mouse.press(tab, on_chart(tab, 520.0, 310.0))
-  for x in [480.0, 440.0, 400.0] { Hand.mouse.slide(tab, on_chart(tab, x, 310.0)) }
-
-  Hand.mouse.lift(tab)
-  Hand.mouse.begin_drag(tab, on_chart(tab, 400.0, 310.0), on_chart(tab, 300.0, 310.0))
-  tab.press("ctrl+z")
-  Hand.mouse.lift(tab)
-  expect anchor_of(tab, "Kipper Row") == "translate(400 310)"
-  tab.click("Undo")
-  expect anchor_of(tab, "Kipper Row") == "translate(520 310)"
 }
 
 test "Undo never reaches into another harbor, or over another tab's work" {

@@ -1,5 +1,5 @@
 // The second half of a double click or tap works nothing that the first half brought under it.
-import test_tabs { BrowserTab, css, role, wait }
+import test_tabs { BrowserTab, css, open_tab, role, wait }
 import ./hands { Hand, Pixel, middle_of }
 import ./readings { Standing, standing, watched }
 import ./setups { adas_miss, open_for, open_phone }
@@ -38,6 +38,16 @@ test "a double click on a near miss watches it, and leaves the slider that comes
   wait(1s)
   Hand.mouse.tap(tab, spot)
   expect tab.value("Chain of Sprat School") == "135"
+}
+
+test "a double click on a near miss drops no anchor on the chart that scrolls under it" {
+  tab = open_tab("/")
+  tab.resize(1440, 600)
+  tab.focus(adas_miss)
+  tab.scroll_by(adas_miss, 0.0, tab.bounding_box(adas_miss).y - 400.0)
+  tab.double_click(adas_miss)
+  expect watched(tab) == ["Ada, Monday, to Kipper Row: 16 m apart at 21:10"]
+  expect tab.is_disabled("Undo")
 }
 
 test "a double tap closes the help, and leaves the slider behind it alone" {

@@ -1,5 +1,5 @@
-// How a drag ends, whatever is being dragged.
-import test_tabs { BrowserTab, css, open_tab, role }
+// How a drag ends or is given up, whatever is being dragged.
+import test_tabs { BrowserTab, css, open_tab }
 import ./hands { Hand, Pixel, on_chart, on_slider }
 import ./readings { anchor_of, standing }
 import ./setups { link_with_chain, make_my_plan, open_desk, open_for }
@@ -131,24 +131,26 @@ test "any drag, given up at any point, leaves no trace however it goes on" {
   expect standing(tab).saved != before_drag.saved
 }
 
-test "no control moves in a slider's drag, though the headline above it grows or shrinks" {
-  set_time_limit(120s)
-  tab = open_for(:finger, 390, 1200)
-  tab.click(role(:tab, "Grand Roads"))
-  (academy, controls) = ("Chain of Academy", css("#chart, input, aside li button"))
-  var heights = List<F64>()
-  for (from, to) in [(60.0, 240.0), (240.0, 60.0)] {
-    before = tab.bounding_boxes(controls)
-    Hand.finger.press(tab, on_slider(tab, academy, from))
-    for meters in [20.0, 150.0, 300.0, to] {
-      Hand.finger.slide(tab, on_slider(tab, academy, meters))
-      expect tab.bounding_boxes(controls) == before
-    }
+test "Escape gives up a drag" {
+  tab = open_desk()
+  Hand.mouse.begin_drag(tab, on_chart(tab, 520.0, 310.0), on_chart(tab, 300.0, 400.0))
+  expect anchor_of(tab, "Kipper Row") == "translate(300 400)"
+  tab.press("escape")
+  Hand.mouse.slide(tab, on_chart(tab, 200.0, 400.0))
+  Hand.mouse.lift(tab)
+  expect anchor_of(tab, "Kipper Row") == "translate(520 310)"
+}
 
-    Hand.finger.lift(tab)
-    heights.push(tab.bounding_box(css(".verdict")).height)
-  }
+test "a whole drag is one step, and Undo in the middle of one gives up just that" {
+  tab = open_tab("/")
+  Hand.mouse.press(tab, on_chart(tab, 520.0, 310.0))
+  for x in [480.0, 440.0, 400.0] { Hand.mouse.slide(tab, on_chart(tab, x, 310.0)) }
 
-  // Once the slider is let go, the headline has all the room that it needs.
-  expect heights[0] > 1.5 * heights[1]
+  Hand.mouse.lift(tab)
+  Hand.mouse.begin_drag(tab, on_chart(tab, 400.0, 310.0), on_chart(tab, 300.0, 310.0))
+  tab.press("ctrl+z")
+  Hand.mouse.lift(tab)
+  expect anchor_of(tab, "Kipper Row") == "translate(400 310)"
+  tab.click("Undo")
+  expect anchor_of(tab, "Kipper Row") == "translate(520 310)"
 }

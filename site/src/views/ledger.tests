@@ -1,4 +1,6 @@
-import test_tabs { css, open_tab }
+import test_tabs { css, open_tab, role }
+import ./hands { Hand, on_slider }
+import ./setups { open_for }
 
 with test_tabs
 
@@ -18,4 +20,26 @@ test "heads are counted on each raft at the time that's shown" {
   expect tab.texts(css(".aboard")) == ["0 aboard", "2 aboard", "2 aboard", "2 aboard"]
   tab.type("Time", "270")
   expect tab.texts(css(".aboard")) == ["4 aboard", "2 aboard", "0 aboard", "0 aboard"]
+}
+
+test "no control moves in a slider's drag, though the headline above it grows or shrinks" {
+  set_time_limit(120s)
+  tab = open_for(:finger, 390, 1200)
+  tab.click(role(:tab, "Grand Roads"))
+  (academy, controls) = ("Chain of Academy", css("#chart, input, aside li button"))
+  var heights = List<F64>()
+  for (from, to) in [(60.0, 240.0), (240.0, 60.0)] {
+    before = tab.bounding_boxes(controls)
+    Hand.finger.press(tab, on_slider(tab, academy, from))
+    for meters in [20.0, 150.0, 300.0, to] {
+      Hand.finger.slide(tab, on_slider(tab, academy, meters))
+      expect tab.bounding_boxes(controls) == before
+    }
+
+    Hand.finger.lift(tab)
+    heights.push(tab.bounding_box(css(".verdict")).height)
+  }
+
+  // Once the slider is let go, the headline has all the room that it needs.
+  expect heights[0] > 1.5 * heights[1]
 }

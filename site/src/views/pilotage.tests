@@ -163,18 +163,6 @@ test "the pilot runs out of advice, and keeps it to its own harbor" {
   expect tab.count(css(".mark")) == 0
 }
 
-test "the best plan is the one that solved the harbor with the least chain" {
-  tab = open_tab("/")
-  expect tab.count(css(".par")) == 0
-  tab.type("Chain of Kipper Row", "280")
-  expect tab.texts(css(".par")) == ["Your best, 450 m of chain, is more than the pilot's 440 m."]
-  tab.type("Chain of Kipper Row", "270")
-  expect tab.texts(css(".par")) == ["Your best, 440 m of chain, matches the pilot's 440 m."]
-  for chain in ["260", "290", "20"] { tab.type("Chain of Kipper Row", chain) }
-
-  expect tab.texts(css(".par")) == ["Your best, 430 m of chain, beats the pilot's 440 m."]
-}
-
 test "a solved harbor leads on to the next" {
   tab = open_tab("/")
   expect not tab.is_visible("Next harbor")

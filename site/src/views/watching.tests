@@ -94,13 +94,3 @@ test "by finger or by key, a near miss brings the chart and its line into view" 
   tab.press("tab")
   expect tab.is_focused("Anchor of Kipper Row")
 }
-
-test "a double click on a near miss drops no anchor on the chart that scrolls under it" {
-  tab = open_tab("/")
-  tab.resize(1440, 600)
-  tab.focus(adas_miss)
-  tab.scroll_by(adas_miss, 0.0, tab.bounding_box(adas_miss).y - 400.0)
-  tab.double_click(adas_miss)
-  expect watched(tab) == ["Ada, Monday, to Kipper Row: 16 m apart at 21:10"]
-  expect tab.is_disabled("Undo")
-}
