@@ -5,7 +5,7 @@ import ../rules/link
 import ../rules/sample_plans { Spread, sample_plan }
 import ./hands { Hand, Pixel, chart, on_chart }
 import ./readings { anchor_of }
-import ./setups { open_desk }
+import ./setups { open_desk, open_harbor }
 
 with test_tabs
 
@@ -55,6 +55,16 @@ test "a click on the water drops the selected raft's anchor, clear of the others
   expect anchor_of(tab, "Sprat School") == "translate(340 310)"
 }
 
+test "Eelgrass Bay shows its reserves and its tide, and an anchor lands on a reserve's edge" {
+  tab = open_harbor("Eelgrass Bay")
+  expect tab.texts(css(".reserve text"))
+    == ["Eelgrass", "no anchoring", "Oyster beds", "no anchoring"]
+  expect tab.texts(css(".dial text")) == ["tide ↺"]
+  tab.click(css("li button", text: "Dabchick"))
+  Hand.mouse.tap(tab, on_chart(tab, 900.0, 470.0))
+  expect anchor_of(tab, "Dabchick") == "translate(920 470)"
+}
+
 test "the arrow keys move an anchor, and farther with Shift" {
   tab = open_tab("/")
   tab.press_in("Anchor of Tally House", "up")
@@ -84,6 +94,15 @@ test "a raft reaches each hour's mark at that hour" {
   mark = tab.attribute(css(".hour", text: "11"), "transform")
   tab.type("Time", "84")
   expect mark is not none and tab.attribute(css(".raft", text: "Kipper Row"), "transform") == mark
+}
+
+test "a chain of 70 m has all twelve hours' marks, and a shorter one has none" {
+  tab = open_desk()
+  tab.type("Chain of Kipper Row", "70")
+  expect tab.texts(css(".hour"))
+    == ["06", "07", "08", "09", "10", "11", "12", "13", "14", "15", "16", "17"]
+  tab.type("Chain of Kipper Row", "65")
+  expect tab.count(css(".hour")) == 0
 }
 
 test "where a raft is held still, the earlier hour's mark stays and the later one goes" {

@@ -1,4 +1,5 @@
-import test_tabs { css, open_tab }
+import test_tabs { css, open_tab, wait }
+import ./setups { open_desk }
 
 with test_tabs
 
@@ -18,6 +19,18 @@ test "the roll call has each resident's routine and both their days" {
     == ["Kipper Row", "Rope Works by 10:00 for 7 h", "came home at 21:15", "came home at 22:05"]
   expect tab.texts(css("tbody tr:nth-child(3) td"))[3..5]
     == ["came home at 16:10", "came home at 17:00"]
+}
+
+test "the roll call can be sorted, and a name in it still opens its own diary" {
+  tab = open_desk()
+  for _ in 0..2 { tab.click(css("th button", text: "Resident")) }
+
+  expect tab.texts(css("td .tag")) == ["Finn", "Edda", "Dov", "Cleo", "Bram", "Ada"]
+
+  // Any sooner, and this would count as the rest of a double click.
+  wait(1s)
+  tab.click(css("tbody tr:first-child .tag"))
+  expect tab.texts(css(".diary h3")) == ["Finn's Monday", "Finn's Tuesday"]
 }
 
 test "the report follows the plan" {

@@ -1,6 +1,6 @@
 // How a drag ends or is given up, whatever is being dragged.
-import test_tabs { BrowserTab, css, open_tab }
-import ./hands { Hand, Pixel, on_chart, on_slider }
+import test_tabs { BrowserTab, css, open_tab, role }
+import ./hands { Hand, Pixel, chart, on_chart, on_slider }
 import ./readings { anchor_of, standing }
 import ./setups { link_with_chain, make_my_plan, open_desk, open_for }
 
@@ -153,4 +153,40 @@ test "a whole drag is one step, and Undo in the middle of one gives up just that
   expect anchor_of(tab, "Kipper Row") == "translate(400 310)"
   tab.click("Undo")
   expect anchor_of(tab, "Kipper Row") == "translate(520 310)"
+}
+
+// A test's tab can't hold the right button down, so it's pressed at each end of the drag.
+test "the mouse's right button drags no anchor, no gold circle and no time" {
+  tab = open_desk()
+  before = standing(tab)
+  for (surface, from, to, y) in [
+    (chart, 520.0, 400.0, 310.0),
+    (chart, 320.0, 270.0, 310.0),
+    (css("#threads"), 200.0, 602.0, 50.0),
+  ] {
+    for x in [from, to] {
+      tab.point_at(surface, x, y)
+      tab.right_click(surface)
+    }
+  }
+
+  expect standing(tab) == before and tab.is_disabled("Undo")
+  expect tab.texts(css(".clock")) == ["Monday 06:00"]
+
+  // A press that took hold of a raft would select it too.
+  tab.right_click(css(".raft", text: "Tally House"))
+  expect tab.texts(css(".raft.chosen")) == ["Kipper Row"]
+}
+
+test "a slider works again if the harbor was left before its given-up drag was let go" {
+  tab = open_desk()
+  drag_slider(tab)
+  tab.press("escape")
+  tab.press_in(role(:tab, "The Gut"), "enter")
+  expect tab.texts(css("aside h2")) == ["The Gut"]
+  Hand.mouse.lift(tab)
+  tab.click(role(:tab, "Herring Sound"))
+  expect tab.value(slider) == "200"
+  tab.press_in(slider, "left")
+  expect tab.texts(css(".length"))[0] == "195 m"
 }

@@ -43,3 +43,15 @@ test "no control moves in a slider's drag, though the headline above it grows or
   // Once the slider is let go, the headline has all the room that it needs.
   expect heights[0] > 1.5 * heights[1]
 }
+
+test "a press on a slider's track holds the headline at the height that it had before the press" {
+  hand = each(Hand.mouse, Hand.finger)
+  tab = open_for(hand, 340, 1200)
+  tab.click(role(:tab, "Grand Roads"))
+  (academy, headline) = ("Chain of Academy", css(".verdict"))
+  height = tab.bounding_box(headline).height
+  hand.press(tab, on_slider(tab, academy, 240.0))
+  expect tab.value(academy) == "240" and tab.bounding_box(headline).height == height
+  hand.lift(tab)
+  expect tab.bounding_box(headline).height > 1.5 * height
+}

@@ -1,8 +1,8 @@
 // The warning that a link's plan is on show in place of the player's own.
-import test_tabs { BoundingBox, BrowserTab, css, open_tab, wait }
-import ./hands { Hand, on_chart }
+import test_tabs { BoundingBox, BrowserTab, css, open_tab, role, wait }
+import ./hands { Hand, chart, on_chart }
 import ./readings { anchor_of, link_warning }
-import ./setups { friends_link, make_my_plan, open_for }
+import ./setups { friends_link, make_my_plan, open_desk, open_for }
 
 with test_tabs
 
@@ -68,4 +68,18 @@ test "the warning stays through a drag, and no control moves as it goes or comes
   hand.press(tab, anchor)
   open_tab("/").type("Chain of Kipper Row", "255")
   expect not tab.is_visible(link_warning) and controls(tab) == before
+}
+
+test "the warning's room stays after Undo, and goes with the link on leaving the harbor" {
+  tab = open_desk()
+  without_link = tab.bounding_box(chart)
+  tab.visit(friends_link)
+  with_link = tab.bounding_box(chart)
+  expect tab.is_visible(link_warning) and with_link.y > without_link.y
+  tab.click("Undo")
+  expect not tab.is_visible(link_warning) and tab.bounding_box(chart) == with_link
+  for name in ["The Gut", "Herring Sound"] { tab.click(role(:tab, name)) }
+
+  expect tab.bounding_box(chart) == without_link and tab.value("Chain of Kipper Row") == "200"
+  expect tab.is_disabled("Undo") and tab.is_disabled("Redo")
 }

@@ -2,7 +2,7 @@ import test_tabs { BrowserTab, css, open_tab, role }
 import ../rules/harbors { harbors }
 import ./hands { Hand, on_chart }
 import ./readings { spot_of }
-import ./setups { open_harbor }
+import ./setups { open_desk, open_harbor }
 
 with test_tabs
 
@@ -163,10 +163,30 @@ test "the pilot runs out of advice, and keeps it to its own harbor" {
   expect tab.count(css(".mark")) == 0
 }
 
+test "a mark lasts through a visit to another harbor, but not through a reload" {
+  tab = open_desk()
+  tab.click("Ask the pilot")
+  for name in ["The Gut", "Herring Sound"] { tab.click(role(:tab, name)) }
+
+  expect tab.texts(css(".mark")) == ["Kipper Row, 270 m"] and tab.is_disabled("Ask the pilot")
+  tab.reload()
+  expect tab.count(css(".mark")) == 0 and tab.is_enabled("Ask the pilot")
+}
+
 test "a solved harbor leads on to the next" {
   tab = open_tab("/")
   expect not tab.is_visible("Next harbor")
   tab.type("Chain of Kipper Row", "260")
   tab.click("Next harbor")
   expect tab.texts(css("aside h2")) == ["The Gut"]
+}
+
+test "the last harbor, once it's solved, offers neither a next one nor the pilot" {
+  tab = open_desk()
+  tab.visit(
+    "/?plan=grand-roads_280.350.210_510.300.90_120.260.200_660.180.20_360.170.40_450.480.250"
+      + "_720.350.210_130.500.20"
+  )
+  expect tab.texts(css(".days")) == ["24 of 24 good days"]
+  expect not tab.is_visible("Next harbor") and not tab.is_visible("Ask the pilot")
 }
