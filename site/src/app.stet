@@ -11,10 +11,12 @@ import ./views/gazette { Gazette }
 import ./views/harbor_tabs { HarborTabs }
 import ./views/help { Help }
 import ./views/ledger { Ledger }
-import ./views/sharing { LinkWarning }
+import ./views/sharing { ClipboardCopier, Copier, LinkWarning }
 import ./views/threads { Threads }
 import ./views/transport { Transport }
 import ./views/watching { WatchLine }
+
+with Copier = ClipboardCopier {}
 
 view Page() {
   var listener = shortcuts.Listener()

@@ -27,11 +27,24 @@ pub view LinkWarning() {
   </p>
 }
 
+// A test's browser never refuses the clipboard, so it's behind a port that a test can fake.
+pub port Copier {
+  write(text: Str) within forever -> copied | refused
+}
+
+pub data ClipboardCopier {}
+
+pub ClipboardCopier is Copier {
+  fn write(self, text: Str) -> Copier.write {
+    if await Clipboard.write(text) { :copied } else { :refused }
+  }
+}
+
 action copy_link() {
   skip if running
 
   address = "{window.origin}/?plan={link.write(planner.in_use)}"
-  if await Clipboard.write(address) {
+  if await Copier.write(address) == :copied {
     toasts.show("A link to this plan has been copied.", kind: :success)
   } else {
     toasts.show("Copy this link: {address}", duration: 0s)

@@ -1,8 +1,8 @@
-import test_tabs { css, open_tab, role }
+import test_tabs { css, open_tab, role, wait }
 import ../rules/harbors { harbors }
 import ../rules/lawful_plan { LawfulPlan }
 import ./readings { link_warning }
-import ./setups { link_with_chain }
+import ./setups { link_with_chain, open_desk }
 
 with test_tabs
 
@@ -15,6 +15,22 @@ test "sharing copies a whole link to the plan" {
   tab.click("Share this plan")
   address = tab.copied() else ""
   expect address.starts_with("http") and address.ends_with(shared)
+}
+
+type RefusingCopier {}
+
+RefusingCopier is Copier {
+  fn write(self, _text: Str) -> Copier.write { :refused }
+}
+
+test "if the clipboard is refused, a notice has the link, and stays"
+    with Copier = RefusingCopier {} {
+  tab = open_desk()
+  tab.click("Share this plan")
+  notice = "Copy this link: https://page.test{link_with_chain(200)}"
+  expect tab.is_visible(notice) and tab.copied() is none
+  wait(10s)
+  expect tab.is_visible(notice)
 }
 
 test "a link opens its plan, and Undo brings back the player's own" {
