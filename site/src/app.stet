@@ -22,7 +22,7 @@ view Page() {
   var listener = shortcuts.Listener()
 
   fn hear(key: KeyEvent) {
-    if key.key == "Escape" { grip.cancel() }
+    if key.key == "Escape" { grip.give_up() }
     if @listener.press(key, commands) is some(order) { carry_out(order) }
   }
 

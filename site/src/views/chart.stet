@@ -20,19 +20,12 @@ fn drop_anchor(event: PointerEvent) {
 }
 
 fn drag(event: PointerEvent) {
-  if grip.held is none { return }
+  if not grip.holds_a_handle { return }
   (x, y) = pointed_at(event)
-  grip.move(Press.of(event), x, y)
+  grip.move_handle(Press.of(event), x, y)
 }
 
 pub view Chart() {
-  // Such a press mustn't scroll the page, and browsers differ on touch-action inside an <svg>. Nor
-  // may it drop an anchor, though a finger's short drag ends in a click on whatever is left there.
-  var began_on_handle = false
-
-  // A touch calls this too, since a double tap's second pointerdown may be dropped.
-  fn note_press() { @began_on_handle = grip.held is not none }
-
   live spots = raft_spots(planner.forecast.frames, playback.time)
 
   // Each kind of word keeps clear of those before it.
@@ -44,20 +37,27 @@ pub view Chart() {
   live advice = marks_clear_of(@taken)
   live names = name_places(@spots, @taken + @advice.flat_map(mark => [mark.sign, mark.words]))
 
+  // A press on a handle mustn't scroll the page, and browsers differ on touch-action inside an
+  // <svg>. Nor may it drop an anchor, though a finger's short drag ends in a click on whatever is
+  // left there. A touch is noted too, since a double tap's second pointerdown may be dropped.
   <svg
     id="chart"
     class.lamplit={darkness(playback.time) > 0.5}
     viewBox="{-margin} {-margin} {chart_width} {chart_height}"
     role="group"
     aria-label="Chart of {planner.harbor.name}"
-    on.pointerdown={note_press()}
-    on.touchstart={note_press()}
+    on.pointerdown={grip.note_chart_press()}
+    on.touchstart={grip.note_chart_press()}
     on.pointermove={drag(event)}
-    on.touchmove={if @began_on_handle { event.prevent_default() }}
-    on.pointerup={grip.release(event.id)}
-    on.pointercancel={grip.cancel()}
+    on.touchmove={if grip.began_on_handle { event.prevent_default() }}
+    on.pointerup={grip.release_handle(event.id)}
+    on.pointercancel={grip.give_up()}
   >
-    <g class="water" role="presentation" on.click={if not @began_on_handle { drop_anchor(event) }}>
+    <g
+      class="water"
+      role="presentation"
+      on.click={if not grip.began_on_handle { drop_anchor(event) }}
+    >
       <Water reserves={planner.harbor.reserves}/>
     </g>
     <Nightfall time={playback.time}/>

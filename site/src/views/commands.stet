@@ -23,7 +23,7 @@ pub fn carry_out(order: Order) {
     :later => playback.stop_at(playback.tick + ticks_per_hour)
 
     // In the middle of a drag, the drag is what there is to take back.
-    :undo | :redo if grip.has_hold or planner.has_draft => grip.cancel()
+    :undo | :redo if grip.is_under_way => grip.give_up()
     :undo => planner.step_back()
     :redo => planner.step_forward()
   }

@@ -9,7 +9,7 @@ import ../state/watch
 
 pub fn sail_to(index: Size) {
   if index == planner.harbor_index { return }
-  grip.cancel()
+  grip.forget()
   playback.rewind()
   watch.stop()
   planner.open_harbor(index)

@@ -12,13 +12,11 @@ import ../rules/verdict { good_days }
 import ../state/grip
 import ../state/planner
 import ../state/playback
+import ../state/press { Press }
 import ./buildings { Building }
 import ./commands { HistoryButtons }
 import ./pilotage { NextStep, Par }
 import ./sharing { ShareButton }
-
-// The headline keeps its height while a slider is dragged, so that the sliders below it don't move.
-var headline_height = 0.0
 
 pub view Ledger() {
   live aboard = head_counts(planner.forecast.journeys, planner.moorings.size, playback.tick)
@@ -49,13 +47,30 @@ view Score() {
     <p class="days"><b>"{@good} of {@possible}"</b>" good days"</p>
     <p class="spent"><b>"{chain_used(planner.moorings).with_commas()} m"</b>" of chain"</p>
     <div class="bar"><div style.width="{100 * @good / @possible}%"></div></div>
-    <p
-      class="verdict"
-      style.height={if grip.sliders.is_empty() { none } else { "{@headline_height}px" }}
-    >
-      {headline(planner.harbor, planner.forecast.journeys)}
-    </p>
+    <Headline/>
   </div>
+}
+
+// It keeps its height while a slider is dragged, so that the sliders below it don't move.
+view Headline() {
+  var held_height: F64? = none
+
+  task hold_height {
+    restart on grip.holds_a_slider
+
+    @held_height = none
+    if grip.holds_a_slider {
+      @held_height = page.rect("#headline")?.height else panic("it's drawn before any slider")
+    }
+  }
+
+  <p
+    id="headline"
+    class="verdict"
+    style.height={if @held_height is some(it) { "{it}px" } else { none }}
+  >
+    {headline(planner.harbor, planner.forecast.journeys)}
+  </p>
 }
 
 view RaftRow(raft: Size, district: District, aboard: Int) {
@@ -79,27 +94,11 @@ view RaftRow(raft: Size, district: District, aboard: Int) {
 }
 
 view ChainSlider(raft: Size, name: Str, chain: Chain) {
-  var is_pressed = false
-
-  live is_given_up = @is_pressed and not grip.sliders.has(raft)
-
-  fn press(event: PointerEvent) {
-    if event.button != 0 { return }
-    @is_pressed = true
-    @headline_height = page.rect(".verdict")?.height else panic("the score is always drawn")
-    grip.grab_slider(raft)
-  }
-
   // The browser goes on dragging the thumb until it's let go, so it has to be put back each time.
   fn put_back(handle: EventHandle) {
     if browser.event_of(handle)?.target?.as<HTMLInputElement>() is some(input) {
       input.value = "{chain}"
     }
-  }
-
-  fn let_go() {
-    @is_pressed = false
-    grip.release_slider(raft)
   }
 
   <input
@@ -109,13 +108,12 @@ view ChainSlider(raft: Size, name: Str, chain: Chain) {
     max={longest_chain}
     step={chain_step}
     value={chain}
-    on.pointerdown={press(event)}
-    on.input={if @is_given_up { put_back(event.handle) } else { planner.try_chain(raft, value) }}
-    on.change={planner.keep_draft()}
-    on.pointerup={let_go()}
-    on.pointercancel={
-      let_go()
-      planner.discard_draft()
+    on.pointerdown={if event.button == 0 { grip.grab_slider(Press.of(event), raft) }}
+    on.input={
+      if grip.is_given_up(raft) { put_back(event.handle) } else { planner.try_chain(raft, value) }
     }
+    on.change={planner.keep_draft()}
+    on.pointerup={grip.release_slider(raft)}
+    on.pointercancel={grip.lose_slider(raft)}
   />
 }

@@ -26,7 +26,7 @@ pub view NextStep() {
 }
 
 fn go_back_to_best() {
-  grip.cancel()
+  grip.give_up()
   planner.go_back_to_best()
 }
 

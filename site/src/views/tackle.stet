@@ -30,7 +30,7 @@ pub fn pointed_at(event: PointerEvent) -> (Int, Int) {
 pub fn grab(event: PointerEvent, raft: Size, part: Part) {
   if event.button != 0 { return }
   (x, y) = pointed_at(event)
-  grip.grab(Press.of(event), raft, part, x, y)
+  grip.grab_handle(Press.of(event), raft, part, x, y)
 }
 
 fn nudge(event: KeyEvent, raft: Size) {
@@ -133,11 +133,10 @@ view HourMarks(raft: Size, names: [Patch]) {
 
 // While an anchor is being dragged, this shows the ground that the other anchors keep clear.
 pub view Clearances() {
-  held = grip.held else return
+  held = grip.held_anchor else return
 
-  if held.part != :anchor { return }
   for raft, mooring in planner.moorings key raft {
-    if raft != held.raft {
+    if raft != held {
       <circle class="clearance" cx={mooring.x} cy={mooring.y} r={anchor_spacing}/>
     }
   }
