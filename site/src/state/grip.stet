@@ -35,7 +35,12 @@ pub live is_under_way = @drags.any((_, drag) => drag.is_held()) or planner.has_d
 
 pub live holds_a_handle = @held_on_chart is not none
 pub live holds_a_slider = @drags.any((control, drag) => control != :chart and drag.is_held())
-pub live held_anchor: Size? = if @held_on_chart?.part == :anchor { @held_on_chart?.raft } else { none }
+
+pub live held_anchor: Size? = if @held_on_chart?.part == :anchor {
+  @held_on_chart?.raft
+} else {
+  none
+}
 
 // Whether the chart's latest press found a handle in hand, even if that drag has since ended.
 pub live began_on_handle = @drags.has(:chart)

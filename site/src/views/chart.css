@@ -1,6 +1,4 @@
-#chart { display: block; width: 100%; border-radius: 14px; user-select: none; touch-action: manipulation }
 .lamplit { --window: #ffc93c; --deck: #bfa583 }
-.water { cursor: crosshair }
 .orbit { fill: none; stroke: #ffffff38; pointer-events: none }
 
 .chain {

@@ -3,10 +3,10 @@
 import ../state/planner
 import ../state/screen
 import ../state/watch
+import ./chart_pointer { Handle }
 import ./rafts { Plate, plate_drop, plate_height, plate_width }
 import ./room { Patch, find_room }
 import ./scene { Spot }
-import ./tackle { grab }
 
 const magnification = 2.7
 
@@ -71,13 +71,13 @@ pub view RaftNames(spots: [Spot], places: [Patch]) {
     />
   }
   for raft, place in places key raft {
-    <g
+    <Handle
+      raft={raft}
+      part={:anchor}
       class="name"
       transform="translate({place.x} {place.y}) scale({magnification})"
-      on.pointerdown={grab(event, raft, :anchor)}
-      on.pointermove={}
     >
       <Plate name={planner.harbor.districts[raft].name}/>
-    </g>
+    </Handle>
   }
 }

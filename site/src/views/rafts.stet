@@ -2,6 +2,7 @@
 import ../rules/harbor { District }
 import ../state/screen
 import ./buildings { Building }
+import ./chart_pointer { Handle }
 import ./scene { Spot }
 
 fn planks(radius: Int) -> Text {
@@ -14,13 +15,14 @@ fn planks(radius: Int) -> Text {
   path
 }
 
-pub view Deck(district: District, spot: Spot, is_selected: Bool, ...g) {
-  <g
+pub view Deck(raft: Size, district: District, spot: Spot, is_selected: Bool) {
+  <Handle
+    raft={raft}
+    part={:anchor}
     class="raft"
     class.chosen={is_selected}
     class.fixed={district.is_fixed}
     transform="translate({spot.text()})"
-    ...
   >
     <circle class="shadow" cy="5" r={district.radius + 2}/>
     <circle class="deck" r={district.radius}/>
@@ -29,7 +31,7 @@ pub view Deck(district: District, spot: Spot, is_selected: Bool, ...g) {
     if not screen.is_narrow {
       <g transform="translate(0 {plate_drop})"><Plate name={district.name}/></g>
     }
-  </g>
+  </Handle>
 }
 
 pub const plate_height = 18

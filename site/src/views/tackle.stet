@@ -1,37 +1,20 @@
 // The parts of the chart that the player handles: the anchors, and the circle that a chain allows.
-import page
 import widgets/shortcuts
 import ../rules/clock { last_tick, ticks_per_hour, time_text }
-import ../rules/drift { Mooring, harbor_width }
+import ../rules/drift { Mooring }
 import ../rules/plan { Heading, anchor_spacing }
-import ../state/grip { Part }
+import ../state/grip
 import ../state/planner
 import ../state/playback
-import ../state/press { Press }
 import ../state/screen
+import ./chart_pointer { Handle }
 import ./room { Patch }
 import ./scene { Spot }
-import ./water { chart_width, margin }
 
 // On a chain that's shorter than this many meters, the hours would run into each other.
 const shortest_marked_chain = 70
 
 const hour_radius = 11
-
-// Where the pointer is on the chart, in meters.
-pub fn pointed_at(event: PointerEvent) -> (Int, Int) {
-  box = page.rect("#chart") else panic("only the chart's own handlers ask")
-  scale = F64(chart_width) / box.width
-  x = ((event.client_x - box.x) * scale).round().to_int_clamped()
-  y = ((event.client_y - box.y) * scale).round().to_int_clamped()
-  (x - margin, y - margin)
-}
-
-pub fn grab(event: PointerEvent, raft: Size, part: Part) {
-  if event.button != 0 { return }
-  (x, y) = pointed_at(event)
-  grip.grab_handle(Press.of(event), raft, part, x, y)
-}
 
 fn nudge(event: KeyEvent, raft: Size) {
   keys = shortcuts.keys_of(event) else return
@@ -61,7 +44,9 @@ pub view Anchor(raft: Size, mooring: Mooring, spots: [Spot]) {
       < F64(planner.harbor.districts[other].radius)
   })
 
-  <g
+  <Handle
+    raft={raft}
+    part={:anchor}
     class="anchor"
     class.chosen={raft == planner.selected}
     class.covered={@is_covered}
@@ -73,13 +58,11 @@ pub view Anchor(raft: Size, mooring: Mooring, spots: [Spot]) {
     aria-description="{mooring.x} m east, {mooring.y} m south"
     on.focus={planner.select(raft)}
     on.keydown={nudge(event, raft)}
-    on.pointerdown={grab(event, raft, :anchor)}
-    on.pointermove={}
   >
     <circle class="reach" r="28"/>
     <circle class="buoy" r="14"/>
     <path d="M0-5a2 2 0 1 1 .1 0V9M-4-2h8M-8 3q1 6 8 6t8-6"/>
-  </g>
+  </Handle>
 }
 
 // The selected raft's circle, and its hours.
@@ -88,15 +71,15 @@ pub view Swing(names: [Patch]) {
   live mooring = planner.moorings[@raft]
 
   if not planner.harbor.districts[@raft].is_fixed {
-    <g
+    <Handle
+      raft={@raft}
+      part={:chain}
       class="swing"
       transform="translate({@mooring.x} {@mooring.y})"
-      on.pointerdown={grab(event, @raft, :chain)}
-      on.pointermove={}
     >
       <circle class="band" r={@mooring.chain}/>
       <circle class="line" r={@mooring.chain}/>
-    </g>
+    </Handle>
   }
   if @mooring.chain >= shortest_marked_chain { <HourMarks raft={@raft} names={names}/> }
 }
