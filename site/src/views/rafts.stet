@@ -1,9 +1,14 @@
 // The rafts, with their buildings and their names.
 import ../rules/harbor { District }
+import ../state/planner
+import ../state/playback
 import ../state/screen
 import ./buildings { Building }
 import ./chart_pointer { Handle }
-import ./scene { Spot }
+import ./scene { Spot, raft_spots }
+
+// Where each raft is at the time that's on show.
+pub live spots = raft_spots(planner.forecast.frames, playback.time)
 
 fn planks(radius: Int) -> Text {
   var path = ""

@@ -1,20 +1,13 @@
 // The parts of the chart that the player handles: the anchors, and the circle that a chain allows.
 import widgets/shortcuts
-import ../rules/clock { last_tick, ticks_per_hour, time_text }
+import ../rules/clock { time_text }
 import ../rules/drift { Mooring }
 import ../rules/plan { Heading, anchor_spacing }
 import ../state/grip
 import ../state/planner
-import ../state/playback
-import ../state/screen
 import ./chart_pointer { Handle }
-import ./room { Patch }
+import ./placing { hour_radius }
 import ./scene { Spot }
-
-// On a chain that's shorter than this many meters, the hours would run into each other.
-const shortest_marked_chain = 70
-
-const hour_radius = 11
 
 fn nudge(event: KeyEvent, raft: Size) {
   keys = shortcuts.keys_of(event) else return
@@ -32,9 +25,6 @@ fn nudge(event: KeyEvent, raft: Size) {
 
   planner.keep_draft()
 }
-
-// Where the anchors' buoys are, at their size on a phone.
-pub fn buoys() -> List<Patch> { planner.moorings.map(it => Patch.around(it.x, it.y, 24)) }
 
 // An anchor shows faintly through a raft that's lying over it, so that it can always be grabbed.
 pub view Anchor(raft: Size, mooring: Mooring, spots: [Spot]) {
@@ -65,8 +55,8 @@ pub view Anchor(raft: Size, mooring: Mooring, spots: [Spot]) {
   </Handle>
 }
 
-// The selected raft's circle, and its hours.
-pub view Swing(names: [Patch]) {
+// The selected raft's circle.
+pub view Swing() {
   live raft = planner.selected
   live mooring = planner.moorings[@raft]
 
@@ -81,32 +71,14 @@ pub view Swing(names: [Patch]) {
       <circle class="line" r={@mooring.chain}/>
     </Handle>
   }
-  if @mooring.chain >= shortest_marked_chain { <HourMarks raft={@raft} names={names}/> }
 }
 
-live hour_magnification = if screen.is_narrow { 2 } else { 1 }
-
-// Of the next twelve hours, those whose marks keep clear of what's taken, and of the earlier ones.
-fn legible_hours(raft: Size, take taken: List<Patch>) -> List<Int> {
-  first_hour = playback.tick.round_up(ticks_per_hour)
-  var ticks = List<Int>()
-  for tick in first_hour..=min(last_tick, first_hour + 11 * ticks_per_hour) by ticks_per_hour {
-    spot = Spot.of(planner.forecast.frames[tick][raft])
-    with_rim = spot.patch(@hour_magnification * (hour_radius + 1))
-    if taken.any(other => other.overlaps(with_rim)) { continue }
-    ticks.push(tick)
-    taken.push(with_rim)
-  }
-
-  ticks
-}
-
-view HourMarks(raft: Size, names: [Patch]) {
-  live ticks = legible_hours(raft, names)
-
-  for tick in @ticks {
-    <g class="hour" transform="translate({Spot.of(planner.forecast.frames[tick][raft]).text()})">
-      <g transform="scale({@hour_magnification})">
+// Where the selected raft will be on each hour.
+pub view HourMarks() {
+  for tick in placing.marked_hours {
+    spot = Spot.of(planner.forecast.frames[tick][planner.selected])
+    <g class="hour" transform="translate({spot.text()})">
+      <g transform="scale({placing.hour_scale})">
         <circle r={hour_radius}/>
         <text y="4">{time_text(tick).first_bytes(2)}</text>
       </g>
