@@ -1,4 +1,13 @@
-// The harbor that's being planned, the plan, and what comes of it. Plans are saved in the browser.
+// The harbor that's being planned, the plan, and what comes of it.
+//
+// There are up to three plans, in layers, and each hides those below it:
+//
+//     draft    The plan partway through a gesture, which will either keep it or discard it.
+//     linked   A plan from a link. It's only looked at, and is neither saved nor scored.
+//     own      The player's own plan, which is saved in the browser. There's always one.
+//
+// `in_use` is the topmost, and `settled` is the topmost but for the draft. A step makes some plan
+// the player's own, and clears the layers above it.
 import storage
 import extra/undo
 import ../rules/drift { Chain, Mooring }
@@ -10,36 +19,33 @@ import ../rules/plan { Heading, anchored_near, nudged }
 import ../rules/progress { Progress }
 import ../rules/verdict { are_all_content }
 
-// What Undo goes back to: the player's own plan, and any shared one that was on show over it.
-data Stage { kept: LawfulPlan, shared: LawfulPlan? = none }
-
-var history = undo.History<Stage>.new()
-
-// The player's own plan as this tab's latest step left it. The history is good while that's saved.
-var last_kept: LawfulPlan? = none
+// What Undo goes back to: the two lower layers.
+data Stage { own: LawfulPlan, linked: LawfulPlan? = none }
 
 live store = storage.slot("moorings", Progress(), on.outside_change: hear_other_tab())
 
 // This is only read from storage as the page opens, so that two tabs can be in different harbors.
 var chosen_harbor: Size = harbors.find_where(it => it.id == @store.value.last_harbor) else 0
 
-// A plan from a link. It's only looked at, and isn't saved or scored until the player changes it.
-var shared: LawfulPlan? = none
-
-// Whether this harbor was opened with one, which Undo or Redo may then bring back.
-pub var has_had_shared = false
-
-// The plan as it is partway through a gesture, which will either keep it or discard it.
+live own = @store.value.plan_for(@chosen_harbor)
+var linked: LawfulPlan? = none
 var draft: LawfulPlan? = none
 
-var picked: Size? = none
-
-live kept = @store.value.plan_for(@chosen_harbor)
-live stage = Stage { kept: @kept, shared: @shared }
-live settled = @shared else @kept
+live stage = Stage { own: @own, linked: @linked }
+live settled = @linked else @own
 
 // The harbor and the moorings on show are both read from this, so they always go together.
 pub live in_use = @draft else @settled
+
+var history = undo.History<Stage>.new()
+
+// The history is only good while `own` is still this. If it isn't, another tab has changed it.
+var own_at_last_step: LawfulPlan? = none
+
+// Whether this harbor was opened with a linked plan, which Undo or Redo may then bring back.
+pub var was_opened_by_link = false
+
+var picked: Size? = none
 
 pub live harbor_index = @in_use.harbor_index
 pub live harbor = harbors[@harbor_index]
@@ -51,7 +57,7 @@ pub live selected: Size = @picked else @harbor.districts.find_where(it => not it
 pub live forecast = Outcome.of(@harbor, @moorings)
 pub live fates = fates_of(@forecast)
 pub live is_solved = are_all_content(@forecast.journeys)
-pub live is_shared = @shared is not none
+pub live shows_linked = @linked is not none
 pub live has_draft = @draft is not none
 pub live can_undo = @history.can_undo()
 pub live can_redo = @history.can_redo()
@@ -61,36 +67,36 @@ live saved_bests = List.filled_by(harbors.size, index => @store.value.saved_best
 pub live bests = @saved_bests.map(saved => saved.checked())
 
 live best_plan = @bests[@harbor_index]?.plan
-pub live is_at_best = @shared is none and @draft is none and @best_plan == @kept
+pub live is_at_best = @linked is none and @draft is none and @best_plan == @own
 
 pub fn open_harbor(index: Size) {
   @chosen_harbor = index
-  @shared = none
-  @has_had_shared = false
+  @linked = none
+  @was_opened_by_link = false
   @draft = none
   @picked = none
   @history.clear()
   @store.change(progress => progress.visit(index))
 }
 
-pub fn open_shared(plan: LawfulPlan) {
+pub fn open_linked(plan: LawfulPlan) {
   open_harbor(plan.harbor_index)
-  show_shared(plan)
+  show_linked(plan)
 }
 
-fn show_shared(plan: LawfulPlan) {
-  if plan == @kept { return }
+fn show_linked(plan: LawfulPlan) {
+  if plan == @own { return }
   @history.record(@stage)
-  @last_kept = @kept
-  @shared = plan
-  @has_had_shared = true
+  @own_at_last_step = @own
+  @linked = plan
+  @was_opened_by_link = true
 }
 
 // If another tab has changed this harbor's plan, undoing an earlier step would erase its work.
 fn hear_other_tab() {
-  if @last_kept == @kept { return }
+  if @own_at_last_step == @own { return }
   @history.clear()
-  if @shared.take() is some(plan) { show_shared(plan) }
+  if @linked.take() is some(plan) { show_linked(plan) }
 }
 
 pub fn select(raft: Size) { @picked = raft }
@@ -115,40 +121,42 @@ fn try_mooring(raft: Size, mooring: Mooring) {
   @draft = if changed == @settled { none } else { changed }
 }
 
-pub fn keep_draft() { adopt(@draft.take() else return) }
+pub fn keep_draft() { take_step_if_changed(@draft.take() else return) }
 
 pub fn discard_draft() { @draft = none }
 
-pub fn start_over() { adopt(LawfulPlan.starting(@harbor_index)) }
+pub fn start_over() { take_step_if_changed(LawfulPlan.starting(@harbor_index)) }
 
+// It's a step even if a link's plan is the same as the best, since the best then becomes one's own.
 pub fn go_back_to_best() {
   discard_draft()
-  if @best_plan is some(plan) and not @is_at_best { make_own(plan) }
+  if @best_plan is some(plan) and not @is_at_best { take_step(plan) }
 }
 
 pub fn step_back() {
   var current = copy @stage
-  if @history.undo(edit current) { move_to(current) }
+  if @history.undo(edit current) { show_and_save(current) }
 }
 
 pub fn step_forward() {
   var current = copy @stage
-  if @history.redo(edit current) { move_to(current) }
+  if @history.redo(edit current) { show_and_save(current) }
 }
 
-fn adopt(chosen: LawfulPlan) {
-  if chosen != @settled { make_own(chosen) }
+fn take_step_if_changed(chosen: LawfulPlan) {
+  if chosen != @settled { take_step(chosen) }
 }
 
-// Changes the whole plan, as one step that can be undone.
-fn make_own(chosen: LawfulPlan) {
+// Makes this plan the player's own, as one step that can be undone.
+fn take_step(chosen: LawfulPlan) {
   @history.record(@stage)
-  move_to(Stage { kept: chosen })
+  show_and_save(Stage { own: chosen })
 }
 
-fn move_to(next: Stage) {
+// This leaves the history alone, so Undo and Redo use it too.
+fn show_and_save(next: Stage) {
   @draft = none
-  @shared = next.shared
-  @last_kept = next.kept
-  @store.change(progress => progress.keep(next.kept))
+  @linked = next.linked
+  @own_at_last_step = next.own
+  @store.change(progress => progress.keep(next.own))
 }

@@ -6,13 +6,13 @@ import widgets/toasts
 import ../rules/link
 import ../state/planner
 
-task open_shared_plan {
+task open_plan_in_address {
   text = router.query("plan") else return
 
   // If the plan stayed in the address, a reload would put it back over any later work.
   router.replace("/")
   if link.parse(text) is some(plan) {
-    planner.open_shared(plan)
+    planner.open_linked(plan)
   } else {
     toasts.show("That link has no plan that can be moored.", kind: :warning)
   }
@@ -20,8 +20,8 @@ task open_shared_plan {
 
 // It keeps its room while it's hidden, so that the chart and the controls below it never move.
 pub view LinkWarning() {
-  if not planner.has_had_shared { return }
-  <p class="link-warning" class.gone={not planner.is_shared} role="alert">
+  if not planner.was_opened_by_link { return }
+  <p class="link-warning" class.gone={not planner.shows_linked} role="alert">
     <Icon name={icons.link}/>
     "This plan came from a link. Changing it replaces yours, and Undo brings yours back."
   </p>
