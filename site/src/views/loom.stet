@@ -6,6 +6,7 @@ import ../rules/logbook { Meeting }
 const label_width = 122
 const tick_width = 2
 const lane_padding = 7
+const patch_inset = 3
 const caption_height = 24
 const letter_width = 7
 const name_padding = 3
@@ -42,6 +43,21 @@ pub fn Loom.y_of(self, raft: Int, resident: Int) -> Int {
   @lane_top(raft) + lane_padding + resident * @spacing()
 }
 
+pub data Stripe { y: F64, height: F64 }
+
+// One of `count` equal stripes of a lane, where a meeting's patch goes.
+pub fn Loom.stripe(self, raft: Int, index: Int = 0, count: Int = 1) -> Stripe {
+  height = F64(@lane_height() - 2 * patch_inset) / F64(count)
+  Stripe { y: F64(@lane_top(raft) + patch_inset) + F64(index) * height, height }
+}
+
+// The line that joins a meeting's patches in its two rafts' lanes.
+pub fn Loom.tie(self, meeting: Meeting) -> Text {
+  (upper, lower) = meeting.pair
+  x = (x_of(meeting.from) + x_of(meeting.until)) / 2
+  "M {x} {@lane_top(upper + 1) - patch_inset} V {@lane_top(lower) + patch_inset}"
+}
+
 // The thread runs level while the resident stays aboard, and leaps between lanes where they cross.
 pub fn Loom.thread(self, resident: Int, places: [Size]) -> Text {
   var path = "M {x_of(0)} {@y_of(places[0], resident)}"
@@ -59,7 +75,7 @@ pub data NamePlace { key x: Int, is_in_bar: Bool }
 // Where to write a name of this many letters in a row of meetings: in each bar if it fits, or else
 // just after or before it. Bars that are too close together to have one each share a neighbor's.
 // If a long stretch has no room at all, a name is laid over its bars.
-pub fn name_places(letters: Size, meetings: [Meeting]) -> List<NamePlace> {
+pub fn row_name_places(letters: Size, meetings: [Meeting]) -> List<NamePlace> {
   room = letters * letter_width + name_padding
   edges = meetings.flat_map(meeting => [x_of(meeting.from), x_of(meeting.until)])
   var places = List<NamePlace>(), free_from = x_of(0)

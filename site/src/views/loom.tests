@@ -4,7 +4,8 @@ import ../rules/sample_plans { Spread, sample_plan }
 
 // A name of seven letters is 49 wide, and needs 3 more on each side. Tick t is at x = 122 + 2t.
 fn starts_on(bars: [(Size, Size)]) -> List<Int> {
-  name_places(7, bars.map(((from, until)) => Meeting { pair: (0, 1), from, until })).map(it => it.x)
+  row_name_places(7, bars.map(((from, until)) => Meeting { pair: (0, 1), from, until }))
+    .map(it => it.x)
 }
 
 test "a name goes in its bar if it fits, or else after it, or else before it" {
@@ -34,7 +35,15 @@ test "under any plan, a row that has a meeting has a name on it" (
   for meeting in meetings {
     row = meetings.filter(other => other.pair == meeting.pair)
     for raft in [meeting.pair.0, meeting.pair.1] {
-      expect not name_places(harbor.districts[raft].name.size, row).is_empty()
+      expect not row_name_places(harbor.districts[raft].name.size, row).is_empty()
     }
   }
+}
+
+// With six residents, raft r's lane runs from y = 24 + 39r to the next.
+test "a meeting's patches stop short of their lanes' edges, and its tie joins them" {
+  loom = Loom { rafts: 4, residents: 6 }
+  expect loom.stripe(1) == Stripe { y: 66.0, height: 33.0 }
+  expect loom.stripe(3, index: 2, count: 3) == Stripe { y: 166.0, height: 11.0 }
+  expect loom.tie(Meeting { pair: (1, 3), from: 63, until: 76 }) == "M 261 99 V 144"
 }

@@ -9,7 +9,7 @@ import ../state/planner
 import ../state/playback
 import ../state/watch
 import ./diary_page { DiaryPage }
-import ./loom { Loom, name_places, row_height, tick_at, top, width, x_at, x_of }
+import ./loom { Loom, row_name_places, row_height, tick_at, top, width, x_at, x_of }
 import ./people { NameTag, color_of }
 
 // These are the hours from bedtime to waking.
@@ -118,23 +118,21 @@ view Lanes() {
 // those of the selected raft stand out, and its lane has a stripe for each partner.
 view Meetings() {
   for i, meeting in @meetings key i {
-    (left, right) = (x_of(meeting.from), x_of(meeting.until))
-    (upper, lower) = meeting.pair
-    row = @partners.find_where(partner => is_with(meeting, partner))
-    room = F64(@layout.lane_height() - 6)
-    <g class="meeting" class.elsewhere={row is none}>
-      <path d="M {(left + right) / 2} {@layout.lane_top(upper + 1) - 3} V {@layout.lane_top(lower) + 3}"/>
-      for raft in [upper, lower] {
-        (stripe, height) = match row {
-          some(it) if raft == planner.selected => (F64(it), room / F64(@partners.size))
-          else => (0.0, room)
+    partner = @partners.find_where(it => is_with(meeting, it))
+    <g class="meeting" class.elsewhere={partner is none}>
+      <path d={@layout.tie(meeting)}/>
+      for raft in [meeting.pair.0, meeting.pair.1] {
+        stripe = match partner {
+          some(index) if raft == planner.selected =>
+            @layout.stripe(raft, index: index, count: @partners.size)
+          else => @layout.stripe(raft)
         }
 
         <rect
-          x={left}
-          y={F64(@layout.lane_top(raft) + 3) + stripe * height}
-          width={right - left}
-          height={height}
+          x={x_of(meeting.from)}
+          y={stripe.y}
+          width={x_of(meeting.until) - x_of(meeting.from)}
+          height={stripe.height}
           rx="3"
         />
       }
@@ -166,7 +164,7 @@ view Partner(raft: Size, y: Int) {
         rx="3"
       />
     }
-    for place in name_places(@name.size, @own) {
+    for place in row_name_places(@name.size, @own) {
       <text class.backed={not place.is_in_bar} x={place.x} y="11">{@name}</text>
     }
   </g>
