@@ -129,7 +129,6 @@ pub fn start_over() { take_step_if_changed(LawfulPlan.starting(@harbor_index)) }
 
 // It's a step even if a link's plan is the same as the best, since the best then becomes one's own.
 pub fn go_back_to_best() {
-  discard_draft()
   if @best_plan is some(plan) and not @is_at_best { take_step(plan) }
 }
 

@@ -13,9 +13,10 @@ import ../state/grip
 import ../state/planner
 import ../state/playback
 import ../state/press { Press }
+import ./best { BestAndWayBack }
 import ./buildings { Building }
 import ./commands { HistoryButtons }
-import ./pilotage { NextStep, Par }
+import ./pilotage { NextStep }
 import ./sharing { ShareButton }
 
 pub view Ledger() {
@@ -35,7 +36,7 @@ pub view Ledger() {
       "on time everywhere and home by midnight."
     </p>
     <div class="row"><NextStep/><ShareButton/></div>
-    <Par/>
+    <BestAndWayBack/>
   </aside>
 }
 
