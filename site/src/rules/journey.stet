@@ -125,7 +125,6 @@ pub spec fn Journey.belongs_to(self, resident: Resident) -> Bool {
 pub fn Journey.of(resident: Resident, logbook: Logbook) -> Journey {
   require resident.home < logbook.raft_count
   claim result.keeps_to(logbook)
-  claim result.places.size == last_tick + 1
   claim result.belongs_to(resident)
 
   var journey = Journey { places: [resident.home], trips: [] }

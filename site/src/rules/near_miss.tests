@@ -1,5 +1,5 @@
-// The model here follows the ticket's words. It uses only the frames, and none of the logbook's or
-// the search's code.
+// The model here follows README.md's rule for a near miss. It uses only the frames, and none of the
+// logbook's or the search's code.
 import ./clock { time_text }
 import ./harbors { harbors }
 import ./plan { starting_plan }

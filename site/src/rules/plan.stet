@@ -73,8 +73,6 @@ pub fn anchored_near(harbor: Harbor, plan: [Mooring], raft: Size, x: Int, y: Int
 
   var best = plan[raft]
   for row in 0..harbor_height / grid {
-    invariant if is_granted and y < row * grid { best.x == x and best.y == y }
-
     for column in 0..harbor_width / grid {
       invariant if is_granted and (y < row * grid or (y == row * grid and x < column * grid)) {
         best.x == x and best.y == y
