@@ -43,7 +43,9 @@ pub view Meetings(loom: Loom) {
 }
 
 // A patch for the legend.
-pub view SampleMeeting() { <g class="meeting"><rect y="2" width="20" height="16" rx="4"/></g> }
+pub view SampleMeeting() {
+  <g class="meeting"><rect y="2" width="20" height="16" rx="4"/></g>
+}
 
 // The selected raft's meetings again, where no thread hides their names.
 pub view Partners(loom: Loom) {
